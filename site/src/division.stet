@@ -1,0 +1,36 @@
+// Divides an estate by a rule.
+import ./amounts { Amount, Estate, is_contested, largest_of }
+import ./fraction { Fraction }
+import ./vessels { Rule, find_level, held_at }
+
+// The awards, over one denominator: claimant i gets `parts[i] / denominator` zuz.
+pub type Division {
+  pub readonly amounts: List<Amount>,
+  pub readonly estate: Estate,
+  pub readonly parts: List<Int>,
+  pub readonly denominator: Int,
+}
+  claim is_contested(@amounts, @estate) and @parts.size == @amounts.size and @denominator > 0
+  // The awards add up to the estate.
+  claim @parts.sum() == @estate * @denominator
+  // Nobody gets more than their claim, or has to pay.
+  claim every i in 0..@parts.size { 0 <= @parts[i] <= @amounts[i] * @denominator }
+
+pub fn divide(rule: Rule, amounts: [Amount], estate: Estate) -> Division {
+  require is_contested(amounts, estate)
+  claim result.amounts == amounts and result.estate == estate
+  claim never panics
+
+  largest = largest_of(amounts)
+  level = find_level(rule, amounts, estate)
+  parts = amounts.map(amount => held_at(rule, amount, largest, level))
+  proof vessels.total_held_at(rule, amounts, largest, level)
+  Division { amounts, estate, parts, denominator: 2 * level.span }
+}
+
+pub fn Division.award(self, who: Size) -> Fraction {
+  require who < @parts.size
+  claim result.numerator * @denominator == @parts[who] * result.denominator
+
+  Fraction(@parts[who], @denominator)
+}

@@ -1,0 +1,32 @@
+fn awards(rule: Rule, amounts: [Amount], estate: Estate) -> List<Text> {
+  division = divide(rule, amounts, estate)
+  List.filled_by(amounts.size, who => division.award(who).text())
+}
+
+test "the Talmud's rule gives the figures of Mishnah Ketubot 10:4" {
+  expect awards(:talmud, [100, 200, 300], 100) == ["33 1/3", "33 1/3", "33 1/3"]
+  expect awards(:talmud, [100, 200, 300], 200) == ["50", "75", "75"]
+  expect awards(:talmud, [100, 200, 300], 300) == ["50", "100", "150"]
+}
+
+test "past half the claims, the Talmud's rule shares out the losses" {
+  expect awards(:talmud, [100, 200, 300], 400) == ["50", "125", "225"]
+  expect awards(:talmud, [100, 200, 300], 500) == ["66 2/3", "166 2/3", "266 2/3"]
+}
+
+test "each rule divides odd, tied and unsorted claims in its own way" {
+  expect awards(:proportional, [7, 1, 7, 4], 9) == ["3 6/19", "9/19", "3 6/19", "1 17/19"]
+  expect awards(:equal_awards, [7, 1, 7, 4], 9) == ["2 2/3", "1", "2 2/3", "2 2/3"]
+  expect awards(:equal_losses, [7, 1, 7, 4], 9) == ["4", "0", "4", "1"]
+  expect awards(:talmud, [7, 1, 7, 4], 9) == ["3 1/4", "1/2", "3 1/4", "2"]
+}
+
+test "an empty estate pays nothing, and a full one pays every claim" (rule: Rule) {
+  expect awards(rule, [5, 1_000_000, 1], 0) == ["0", "0", "0"]
+  expect awards(rule, [5, 1_000_000, 1], 1_000_006) == ["5", "1,000,000", "1"]
+}
+
+test "the largest case is still exact" (rule: Rule) {
+  amounts = List<Amount>.filled(8, 1_000_000)
+  expect awards(rule, amounts, 7_999_999).all(award => award == "999,999 7/8")
+}
