@@ -30,3 +30,51 @@ test "the largest case is still exact" (rule: Rule) {
   amounts = List<Amount>.filled(8, 1_000_000)
   expect awards(rule, amounts, 7_999_999).all(award => award == "999,999 7/8")
 }
+
+// The textbook's way to equal awards, with no vessels: pay off each claim that's below an equal
+// share of what's left, from the smallest up, and give the rest of the claimants that share.
+fn textbook_equal_awards(caps: [Int], sum: Int) -> List<(Int, Int)> {
+  var left = sum, sharing = caps.size
+  for cap in caps.sorted() {
+    if sharing == 1 or cap * sharing >= left { break }
+    left -= cap
+    sharing -= 1
+  }
+
+  caps.map(cap => if cap * sharing < left { (cap, 1) } else { (left, sharing) })
+}
+
+// The Talmud's rule is as Aumann and Maschler define it: equal awards on the half claims, and once
+// those are met, equal losses on them.
+fn textbook_award(rule: Rule, amounts: [Int], estate: Int, who: Size) -> Fraction {
+  (amount, total) = (amounts[who], amounts.sum())
+  match rule {
+    :proportional => Fraction(amount * estate, total)
+    :equal_awards => {
+      (over, under) = textbook_equal_awards(amounts, estate)[who]
+      Fraction(over, under)
+    }
+    :equal_losses => {
+      (over, under) = textbook_equal_awards(amounts, total - estate)[who]
+      Fraction(amount * under - over, under)
+    }
+    :talmud if 2 * estate <= total => {
+      (over, under) = textbook_equal_awards(amounts, 2 * estate)[who]
+      Fraction(over, 2 * under)
+    }
+    :talmud => {
+      (over, under) = textbook_equal_awards(amounts, 2 * (total - estate))[who]
+      Fraction(2 * amount * under - over, 2 * under)
+    }
+  }
+}
+
+type Claims = List<Amount> where 2 <= it.size <= 8
+
+test "the vessels agree with the textbook" (rule: Rule, amounts: Claims, seed: u32) {
+  estate = Int(seed) % (amounts.sum() + 1)
+  division = divide(rule, amounts, estate)
+  for who in 0..amounts.size {
+    expect division.award(who) == textbook_award(rule, amounts.map(it => Int(it)), estate, who)
+  }
+}
