@@ -34,3 +34,21 @@ pub fn Division.award(self, who: Size) -> Fraction {
 
   Fraction(@parts[who], @denominator)
 }
+
+pub fn Division.loss(self, who: Size) -> Fraction {
+  require who < @parts.size
+
+  Fraction(@amounts[who] * @denominator - @parts[who], @denominator)
+}
+
+// The award as a part of the claim, from 0 to 1.
+pub fn Division.part_paid(self, who: Size) -> Fraction {
+  require who < @parts.size
+
+  Fraction(@parts[who], @amounts[who] * @denominator)
+}
+
+// The first of those who have the largest claim.
+pub fn Division.largest_claimant(self) -> Size {
+  @amounts.find(largest_of(@amounts)) else panic("the largest claim is one of the claims")
+}

@@ -1,8 +1,24 @@
+import test_tabs { BrowserTab, css }
 import ./amounts { Amount, Estate }
 import ./dispute { Claimant, Dispute }
+import ./vessels { Rule }
 
 // A dispute whose claimants have no names.
 pub fn dispute_of(amounts: [Amount], estate: Estate) -> Dispute {
   claimants = amounts.map(amount => Claimant { name: "", amount })
   Dispute.of(claimants, estate) else panic("the test's dispute isn't valid")
+}
+
+// Types in a field and presses Enter.
+pub fn enter(tab: BrowserTab, field: Str, text: Str) {
+  tab.type(field, text)
+  tab.press("enter")
+}
+
+pub fn awards_shown(tab: BrowserTab, rule: Rule) -> List<Text> {
+  tab.texts(css(".rule-{rule.name} dd"))
+}
+
+pub fn number_in(tab: BrowserTab, selector: Str, attribute: Str) -> F64 {
+  tab.attribute(css(selector), attribute)?.to_float() else panic("{attribute} isn't a number")
 }

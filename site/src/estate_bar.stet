@@ -1,0 +1,32 @@
+// The slider for the estate's size, which stays in view as the page scrolls.
+import ./fraction { Fraction }
+import ./labels { Exact }
+import ./study
+
+pub view EstateBar() {
+  live estate: Int = study.current.estate
+  live total = study.current.total()
+
+  <section class="estate-bar" aria-label="The estate">
+    <label class="size">
+      <span>"Estate"</span>
+      <input type="number" step="1" value={@estate} on.change={study.set_estate(value)}/>
+    </label>
+    <div class="scale">
+      <input
+        type="range"
+        aria-label="Slide the estate"
+        min="0"
+        max={@total}
+        value={@estate}
+        style.--filled="{100.0 * F64(@estate) / F64(@total)}%"
+        on.input={study.set_estate(value)}
+      />
+      <div class="marks">
+        <span>"0"</span>
+        <span>"half the claims, " <Exact number={Fraction(@total, 2)}/></span>
+        <span>"all, {@total.with_commas()}"</span>
+      </div>
+    </div>
+  </section>
+}

@@ -1,0 +1,29 @@
+// The small pieces that every part of the page is written with.
+import ./dispute { Dispute, letter }
+import ./fraction { Fraction }
+
+// An exact number, with its fraction set small.
+pub view Exact(number: Fraction) {
+  mixed = number.mixed()
+
+  <span class="exact">
+    if mixed.over == 0 {
+      {mixed.wholes.with_commas()}
+    } else {
+      if mixed.wholes > 0 { "{mixed.wholes.with_commas()} " }
+      <span class="fraction">
+        <sup>{mixed.over.with_commas()}</sup>"/"<sub>{mixed.under.with_commas()}</sub>
+      </span>
+    }
+  </span>
+}
+
+// A claimant's letter, in their color. The style sheet draws the letter.
+pub view Seal(who: Size) {
+  <span class="seal who-{who}" role="img" aria-label={letter(who)}></span>
+}
+
+// A name may be in Hebrew, so it's kept from reordering the English around it.
+pub view Name(dispute: Dispute, who: Size) {
+  <span class="name"><Seal who={who}/><bdi>{dispute.name(who)}</bdi></span>
+}

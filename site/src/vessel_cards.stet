@@ -1,0 +1,113 @@
+// The four rules side by side, each as a set of linked vessels with its awards below.
+import ./dispute { Dispute, letter }
+import ./division { Division }
+import ./glassware { Glassware, Rectangle, ceiling, floor, pipe }
+import ./labels { Exact, Name }
+import ./vessels { Rule }
+import ./wording
+
+pub view VesselCards(dispute: Dispute) {
+  <section class="cards" aria-label="The four rules">
+    for rule in Rule.all { <Card rule={rule} dispute={dispute}/> }
+  </section>
+}
+
+view Card(rule: Rule, dispute: Dispute) {
+  live division = dispute.divided_by(rule)
+
+  <article class="rule-card rule-{rule.name}">
+    <hgroup><h2>{wording.title(rule)}</h2><p>{wording.vessel_shape(rule)}</p></hgroup>
+    <svg
+      viewBox="0 0 {glassware.width} {glassware.height}"
+      role="img"
+      aria-label="Linked vessels, which hold the awards listed below"
+      class.dry={dispute.estate == 0}
+    >
+      <Vessels drawing={glassware.lay_out(rule, @division)}/>
+    </svg>
+    <dl>
+      for who in 0..@division.parts.size {
+        <div>
+          <dt><Name dispute={dispute} who={who}/></dt>
+          <dd><Exact number={@division.award(who)}/></dd>
+        </div>
+      }
+    </dl>
+    <p class="reading"><Reading rule={rule} division={@division}/></p>
+  </article>
+}
+
+view Vessels(drawing: Glassware) {
+  left = drawing.vessels[0].center
+  right = drawing.vessels[drawing.vessels.size - 1].center
+
+  <line class="shelf" x1="0" x2={glassware.width} y1={ceiling} y2={ceiling}/>
+  <line class="shelf" x1="0" x2={glassware.width} y1={floor} y2={floor}/>
+  <line class="tube wet" x1={left} x2={right} y1={pipe} y2={pipe}/>
+  for who, vessel in drawing.vessels key who {
+    <g class="vessel who-{who}">
+      <line class="tube" x1={vessel.center} x2={vessel.center} y1={pipe} y2={ceiling}/>
+      <line
+        class="tube wet"
+        x1={vessel.center}
+        x2={vessel.center}
+        y1={pipe}
+        y2={drawing.waterline}
+      />
+      for place, chamber in vessel.chambers key place {
+        <Pane shape={chamber.glass} class="hollow"/>
+        <Pane shape={chamber.water} class="water"/>
+        <Pane shape={chamber.glass} class="glass"/>
+      }
+      <circle cx={vessel.center} cy={pipe + 22.0} r="10"/>
+      <text x={vessel.center} y={pipe + 26.0}>{letter(who)}</text>
+    </g>
+  }
+  <line
+    class="waterline"
+    x1="0"
+    x2={glassware.width}
+    y1={drawing.waterline}
+    y2={drawing.waterline}
+  />
+}
+
+view Pane(shape: Rectangle, ...rect) {
+  <rect x={shape.x} y={shape.y} width={shape.width} height={shape.height} .../>
+}
+
+// Says what the water's level means. No cap applies to the largest claim, so its figures are the
+// ones that everyone else is measured by.
+view Reading(rule: Rule, division: Division) {
+  largest = division.largest_claimant()
+  total = division.amounts.sum()
+
+  if division.estate == 0 {
+    "There is nothing to divide."
+  } else if division.estate == total {
+    "Every claim is paid in full."
+  } else {
+    match rule {
+      :proportional => {
+        "Everyone is paid " <Exact number={division.part_paid(largest)}/> " of their claim."
+      }
+      :equal_awards => {
+        "Everyone gets " <Exact number={division.award(largest)}/>
+        ", or their whole claim if that is less."
+      }
+      :equal_losses => {
+        "Everyone loses " <Exact number={division.loss(largest)}/>
+        ", or their whole claim if that is less."
+      }
+      :talmud if 2 * division.estate < total => {
+        "Everyone gets " <Exact number={division.award(largest)}/>
+        ", or half their claim if that is less."
+      }
+      :talmud if 2 * division.estate > total => {
+        "Everyone loses " <Exact number={division.loss(largest)}/>
+        ", or half their claim if that is less."
+      }
+      :talmud => "Everyone gets exactly half their claim."
+    }
+  }
+}

@@ -1,0 +1,62 @@
+import test_tabs { css, open_tab }
+import ./helpers { awards_shown, number_in }
+
+with test_tabs
+
+test "the page opens on the Mishnah's three wives, with an estate of 200" {
+  tab = open_tab("/")
+  expect tab.texts(css(".rule-talmud dt")) == ["First wife", "Second wife", "Third wife"]
+  expect awards_shown(tab, :proportional) == ["33 1/3", "66 2/3", "100"]
+  expect awards_shown(tab, :equal_awards) == ["66 2/3", "66 2/3", "66 2/3"]
+  expect awards_shown(tab, :equal_losses) == ["0", "50", "150"]
+  expect awards_shown(tab, :talmud) == ["50", "75", "75"]
+}
+
+test "each card says what its water level means" {
+  tab = open_tab("/")
+  expect tab.texts(css(".reading")) == [
+    "Everyone is paid 1/3 of their claim.",
+    "Everyone gets 66 2/3, or their whole claim if that is less.",
+    "Everyone loses 150, or their whole claim if that is less.",
+    "Everyone gets 75, or half their claim if that is less.",
+  ]
+
+  for (estate, reading) in [
+    (0, "There is nothing to divide."),
+    (300, "Everyone gets exactly half their claim."),
+    (450, "Everyone loses 50, or half their claim if that is less."),
+    (600, "Every claim is paid in full."),
+  ] {
+    tab.type("Slide the estate", "{estate}")
+    expect tab.texts(css(".rule-talmud .reading")) == [reading]
+  }
+}
+
+// The area of a claimant's glass or water, over all its chambers.
+fn area(tab: test_tabs.BrowserTab, rule: Rule, who: Int, kind: Str) -> F64 {
+  var total = 0.0
+  shapes = ".rule-{rule.name} .vessel.who-{who} .{kind}"
+  for place in 1..=tab.count(css(shapes)) {
+    shape = "{shapes}:nth-of-type({3 * place - if kind == "water" { 1 } else { 0 }})"
+    total += number_in(tab, shape, "width") * number_in(tab, shape, "height")
+  }
+
+  total
+}
+
+test "the glass is drawn to the scale of the claims, and the water to that of the awards" {
+  tab = open_tab("/")
+  tab.type("Slide the estate", "420")
+  zuz = area(tab, :proportional, 0, "glass") / 100.0
+  for (rule, awards) in [
+    (Rule.proportional, [70.0, 140.0, 210.0]),
+    (Rule.equal_awards, [100.0, 160.0, 160.0]),
+    (Rule.equal_losses, [40.0, 140.0, 240.0]),
+    (Rule.talmud, [50.0, 135.0, 235.0]),
+  ] {
+    for who, award in awards {
+      expect (area(tab, rule, who, "glass") / zuz - 100.0 * F64(who + 1)).abs() < 0.001
+      expect (area(tab, rule, who, "water") / zuz - award).abs() < 0.001
+    }
+  }
+}
