@@ -1,3 +1,5 @@
+import widgets/toasts
+import ./claims_editor { ClaimsEditor }
 import ./estate_bar { EstateBar }
 import ./study
 import ./vessel_cards { VesselCards }
@@ -16,7 +18,9 @@ view Page() {
         <small>"“Two are holding a garment”"</small>
       </p>
     </header>
+    <ClaimsEditor/>
     <EstateBar/>
     <VesselCards dispute={study.current}/>
+    <toasts.ToastList/>
   </main>
 }

@@ -12,7 +12,7 @@
 }
 
 .size { display: flex; flex: none; align-items: center; gap: 0.6rem }
-.size span { font: 600 1.3rem var(--font-heading) }
+.size span { min-width: 4rem; font: 600 1.3rem var(--font-heading) }
 .size input { width: 8.25rem; height: 2.6rem; font: 600 1.3rem var(--font-heading) }
 
 .scale { flex: 1; min-width: 0 }
