@@ -57,6 +57,8 @@
 
 .marks > :last-child { text-align: end }
 
+.pour { flex: none; width: 6.25rem; height: 2.6rem }
+
 @media (width < 40rem) {
   .estate-bar { flex-wrap: wrap; justify-content: space-between; gap: 0.25rem 1rem }
   .scale { flex-basis: 100%; order: 1 }

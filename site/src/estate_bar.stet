@@ -1,4 +1,5 @@
 // The slider for the estate's size, which stays in view as the page scrolls.
+import icons { Icon }
 import ./fraction { Fraction }
 import ./labels { Exact }
 import ./study
@@ -10,7 +11,13 @@ pub view EstateBar() {
   <section class="estate-bar" aria-label="The estate">
     <label class="size">
       <span>"Estate"</span>
-      <input type="number" step="1" value={@estate} on.change={study.set_estate(value)}/>
+      <input
+        type="number"
+        step="1"
+        value={@estate}
+        on.focus={study.stop_pouring()}
+        on.change={study.set_estate(value)}
+      />
     </label>
     <div class="scale">
       <input
@@ -20,6 +27,7 @@ pub view EstateBar() {
         max={@total}
         value={@estate}
         style.--filled="{100.0 * F64(@estate) / F64(@total)}%"
+        on.pointerdown={study.stop_pouring()}
         on.input={study.set_estate(value)}
       />
       <div class="marks">
@@ -28,5 +36,19 @@ pub view EstateBar() {
         <span>"all, {@total.with_commas()}"</span>
       </div>
     </div>
+    <PourButton/>
   </section>
+}
+
+view PourButton() {
+  <button
+    class="primary pour"
+    on.click={if study.is_pouring { study.stop_pouring() } else { study.start_pouring() }}
+  >
+    if study.is_pouring {
+      <Icon name={icons.pause}/>"Pause"
+    } else {
+      <Icon name={icons.droplet}/>"Pour"
+    }
+  </button>
 }

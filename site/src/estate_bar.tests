@@ -1,4 +1,4 @@
-import test_tabs { css, open_tab }
+import test_tabs { css, open_tab, wait }
 import ./helpers { awards_shown, enter }
 
 with test_tabs
@@ -20,4 +20,35 @@ test "an estate that's out of range becomes the nearest one in range" {
     enter(tab, "Estate", typed)
     expect tab.value("Estate") == kept
   }
+}
+
+test "pouring fills every claim and stops, and then starts again from empty" {
+  tab = open_tab("/")
+  tab.set_frame_rate(10)
+  tab.click("Pour")
+  wait(4s)
+  expect 385 <= (tab.value("Estate").to_int() else 0) <= 400
+  wait(5s)
+  expect awards_shown(tab, :talmud) == ["100", "200", "300"]
+  tab.click("Pour")
+  expect tab.value("Estate") == "0" and tab.is_visible("Pause")
+}
+
+test "pouring gives way to whatever the student does" {
+  tab = open_tab("/")
+  tab.set_frame_rate(10)
+  tab.click("Pour")
+  wait(1s)
+  match each(0..6) {
+    0 => tab.click("Pause")
+    1 => tab.type("Slide the estate", "17")
+    2 => tab.focus("Estate")
+    3 => enter(tab, "Claim of C", "1")
+    4 => tab.click("Remove C")
+    else => tab.click("Add a claimant")
+  }
+
+  estate = tab.value("Estate")
+  wait(1s)
+  expect tab.value("Estate") == estate and tab.is_visible("Pour")
 }
