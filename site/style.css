@@ -50,3 +50,7 @@ main {
 @media (width < 56rem) {
   .epigraph { display: none }
 }
+
+.chapter { display: flex; flex-direction: column; gap: 1rem; margin-top: 2.5rem }
+.chapter > hgroup h2 { font-size: 1.6rem }
+.chapter > hgroup p { max-width: 52rem; font-size: 0.95rem }

@@ -1,5 +1,6 @@
 import widgets/toasts
 import ./claims_editor { ClaimsEditor }
+import ./comparison { Comparison }
 import ./estate_bar { EstateBar }
 import ./study
 import ./vessel_cards { VesselCards }
@@ -21,6 +22,7 @@ view Page() {
     <ClaimsEditor/>
     <EstateBar/>
     <VesselCards dispute={study.current}/>
+    <Comparison dispute={study.current}/>
     <toasts.ToastList/>
   </main>
 }
