@@ -54,3 +54,16 @@ main {
 .chapter { display: flex; flex-direction: column; gap: 1rem; margin-top: 2.5rem }
 .chapter > hgroup h2 { font-size: 1.6rem }
 .chapter > hgroup p { max-width: 52rem; font-size: 0.95rem }
+
+.sheet {
+  display: flex;
+  flex-direction: column;
+  gap: 0.75rem;
+  min-width: 0;
+  padding: 1rem 1.15rem;
+  border: 1px solid var(--rule);
+  border-radius: 0.9rem;
+  background: var(--sheet);
+}
+
+.sheet h3 { font-size: 1.2rem; overflow-wrap: anywhere }

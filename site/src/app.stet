@@ -1,5 +1,6 @@
 import widgets/toasts
 import ./claims_editor { ClaimsEditor }
+import ./close_up { CloseUp }
 import ./comparison { Comparison }
 import ./estate_bar { EstateBar }
 import ./study
@@ -23,6 +24,7 @@ view Page() {
     <EstateBar/>
     <VesselCards dispute={study.current}/>
     <Comparison dispute={study.current}/>
+    <CloseUp/>
     <toasts.ToastList/>
   </main>
 }

@@ -1,0 +1,35 @@
+// One rule at a time: where it comes from, and how its awards grow.
+import widgets/tabs
+import ./growth_chart { GrowthChart }
+import ./study
+import ./vessels { Rule }
+import ./wording
+
+pub view CloseUp() {
+  var rule = Rule.talmud
+
+  <section class="chapter">
+    <hgroup><h2>"One rule, up close"</h2></hgroup>
+    <tabs.Tabs
+      id="rules"
+      aria-label="Rules"
+      items={Rule.all}
+      selected={@rule}
+      on.select={@rule = value}
+    >
+      view label(tab) { {wording.title(tab)} }
+    </tabs.Tabs>
+    <tabs.Panel id="rules" class="close-up">
+      <p class="background">{wording.background(@rule)}</p>
+      <article class="sheet">
+        <hgroup>
+          <h3>"As the estate grows"</h3>
+          <p>
+            "No line ever falls, so a larger estate hurts nobody. Click the chart to move the estate."
+          </p>
+        </hgroup>
+        <GrowthChart rule={@rule} dispute={study.current} on.slide={study.set_estate(value)}/>
+      </article>
+    </tabs.Panel>
+  </section>
+}

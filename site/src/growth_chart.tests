@@ -1,0 +1,45 @@
+import test_tabs { BrowserTab, css, open_tab, role }
+import ./helpers { number_in }
+
+with test_tabs
+
+// A line's corners, read back as "estate:award". The chart is of claims of 100, 200 and 300.
+fn line_shown(tab: BrowserTab, who: Int) -> List<Text> {
+  points = tab.attribute(css(".growth .who-{who} polyline"), "points") else ""
+  points.words().list().map(point => {
+    (x, y) = point.cut(',')
+    estate = ((x.to_float() else 0.0) - 20.0) * 600.0 / 500.0
+    "{estate.to_fixed(0)}:{(330.0 - (y?.to_float() else 0.0)).to_fixed(0)}"
+  })
+}
+
+test "the chart draws the chosen rule" {
+  tab = open_tab("/")
+  expect tab.texts(css(".growth .tick")) == ["award 300", "150", "0", "300", "estate 600"]
+  expect line_shown(tab, 1)
+    == ["0:0", "150:50", "250:100", "300:100", "350:100", "450:150", "600:200"]
+  tab.click(role(:tab, "Equal losses"))
+  expect line_shown(tab, 0) == ["0:0", "100:0", "300:0", "600:100"]
+}
+
+test "the dots are at the present estate and its awards" {
+  tab = open_tab("/")
+  tab.type("Slide the estate", "420")
+  expect number_in(tab, ".growth .cursor", "x1") == 370.0
+  for who, award in [50.0, 135.0, 235.0] {
+    expect number_in(tab, ".now.who-{who}", "cx") == 370.0
+    expect number_in(tab, ".now.who-{who}", "cy") == 330.0 - award
+  }
+}
+
+test "dragging on the chart moves the estate until the button is let go" {
+  tab = open_tab("/")
+  chart = css(".growth")
+  tab.point_at(chart, 270.0, 100.0)
+  tab.pointer_down()
+  expect tab.value("Estate") == "300"
+  tab.point_at(chart, 550.0, 100.0)
+  tab.pointer_up()
+  tab.point_at(chart, 100.0, 100.0)
+  expect tab.value("Estate") == "600"
+}
