@@ -1,5 +1,7 @@
-// One rule at a time: where it comes from, and how its awards grow.
+// One rule at a time: where it comes from, how its awards grow, and whether they pass the garment
+// test.
 import widgets/tabs
+import ./pair_check { PairCheck }
 import ./growth_chart { GrowthChart }
 import ./study
 import ./vessels { Rule }
@@ -30,6 +32,7 @@ pub view CloseUp() {
         </hgroup>
         <GrowthChart rule={@rule} dispute={study.current} on.slide={study.set_estate(value)}/>
       </article>
+      <PairCheck rule={@rule} dispute={study.current}/>
     </tabs.Panel>
   </section>
 }

@@ -1,0 +1,130 @@
+// Tries the garment rule on each pair of claimants, and shows the working for one of them.
+import icons { Icon }
+import ./dispute { Dispute, letter }
+import ./division { Division }
+import ./fraction { Fraction }
+import ./garment { Garment, Pair, Side, pairs_among, pool }
+import ./labels { Exact, Name, Seal }
+import ./vessels { Rule }
+import ./wording
+
+pub view PairCheck(rule: Rule, dispute: Dispute) {
+  var chosen = Pair { one: 0, other: 1 }
+  live division = dispute.divided_by(rule)
+  live pairs = pairs_among(dispute.claimants.size)
+  live pair = if @pairs.has(@chosen) { @chosen } else { @pairs[0] }
+  live passes = @pairs.count(it => pool(@division, it.one, it.other).matches_awards)
+
+  <article class="sheet">
+    <hgroup>
+      <h3>"The garment test"</h3>
+      <p>
+        "Two claimants pool their awards, and treat the sum as a contested garment. "
+        "Each takes what the other concedes, and they halve the rest. Do they end up where they began?"
+      </p>
+    </hgroup>
+    <div class="pairs" role="group" aria-label="Pairs">
+      for it in @pairs key (it.one, it.other) {
+        <PairButton
+          division={@division}
+          pair={it}
+          is_chosen={it == @pair}
+          on.choose={@chosen = it}
+        />
+      }
+      <span class="tally">"{@passes} of {@pairs.size.with_noun("pair", "pairs")} unchanged"</span>
+    </div>
+    <Working rule={rule} dispute={dispute} division={@division} pair={@pair}/>
+  </article>
+}
+
+view PairButton(division: Division, pair: Pair, is_chosen: Bool, on.choose) {
+  passes = pool(division, pair.one, pair.other).matches_awards
+
+  <button
+    class="pair"
+    aria-pressed={is_chosen}
+    aria-label="{letter(pair.one)} and {letter(pair.other)}, {if passes { "unchanged" } else { "changed" }}"
+    on.click={on.choose()}
+  >
+    <Seal who={pair.one}/><Seal who={pair.other}/>
+    <span class={if passes { "success" } else { "danger" }}>
+      <Icon name={if passes { icons.check } else { icons.x }}/>
+    </span>
+  </button>
+}
+
+view Working(rule: Rule, dispute: Dispute, division: Division, pair: Pair) {
+  worked = pool(division, pair.one, pair.other)
+
+  if worked.whole.numerator == 0 {
+    <p class="no-garment">"Neither was awarded anything, so there is no garment to contest."</p>
+  } else {
+    <Cloth worked={worked} pair={pair} award={division.award(pair.one)}/>
+    <ol class="steps">
+      <li>"Together they hold " <Exact number={worked.whole}/> ". That is the garment."</li>
+      <Concession dispute={dispute} who={pair.one} rival={worked.second}/>
+      <Concession dispute={dispute} who={pair.other} rival={worked.first}/>
+      <li>
+        "They halve the contested " <Exact number={worked.contested}/> ", and take "
+        <Exact number={worked.half_of_contested}/> " each."
+      </li>
+    </ol>
+    <p class="verdict" class.fails={not worked.matches_awards}>
+      "The garment gives them "
+      <Exact number={worked.first.share}/>
+      " and "
+      <Exact number={worked.second.share}/>
+      if worked.matches_awards {
+        ", just as the {wording.title(rule)} rule did."
+      } else {
+        ", but the {wording.title(rule)} rule gave them "
+        <Exact number={division.award(pair.one)}/>
+        " and "
+        <Exact number={division.award(pair.other)}/> "."
+      }
+    </p>
+  }
+}
+
+view Concession(dispute: Dispute, who: Size, rival: Side) {
+  amount = dispute.claimants[who].amount.with_commas()
+
+  <li>
+    <Name dispute={dispute} who={who}/>
+    if rival.conceded.numerator == 0 {
+      " claims {amount}, and so concedes nothing."
+    } else {
+      " claims only {amount}, and so concedes " <Exact number={rival.conceded}/> "."
+    }
+  </li>
+}
+
+// The garment, cut into its parts. A pin marks where the rule's own awards would cut it.
+view Cloth(worked: Garment, pair: Pair, award: Fraction) {
+  <figure class="garment">
+    <div class="pins">
+      <span class="pin" style.left="{percent_of(worked, award)}%">"awarded"</span>
+    </div>
+    <div class="cloth" role="img" aria-label="The garment, cut as the steps below describe">
+      <div class="who-{pair.one}" style.width="{percent_of(worked, worked.first.conceded)}%"></div>
+      <div
+        class="who-{pair.one} contested"
+        style.width="{percent_of(worked, worked.half_of_contested)}%"
+      ></div>
+      <div
+        class="who-{pair.other} contested cut"
+        style.width="{percent_of(worked, worked.half_of_contested)}%"
+      ></div>
+      <div
+        class="who-{pair.other}"
+        style.width="{percent_of(worked, worked.second.conceded)}%"
+      ></div>
+    </div>
+    <figcaption>"Plain cloth is conceded, and striped cloth is contested."</figcaption>
+  </figure>
+}
+
+fn percent_of(worked: Garment, piece: Fraction) -> F64 {
+  (piece.to_float() / worked.whole.to_float() * 10_000.0).round() / 100.0
+}
