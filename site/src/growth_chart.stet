@@ -43,6 +43,11 @@ pub view GrowthChart(rule: Rule, dispute: Dispute, on.slide: Int) {
     if @is_dragging { slide_to(pointer) }
   }
 
+  fn release(pointer: PointerEvent) {
+    @is_dragging = false
+    if pointer.touch { slide_to(pointer) }
+  }
+
   <svg
     class="growth"
     viewBox="0 0 {width} {height}"
@@ -50,9 +55,8 @@ pub view GrowthChart(rule: Rule, dispute: Dispute, on.slide: Int) {
     aria-label="Each award as the estate grows"
     on.pointerdown={grab(event)}
     on.pointermove={if @is_dragging { slide_to(event) }}
-    on.pointerup={@is_dragging = false}
+    on.pointerup={release(event)}
     on.pointercancel={@is_dragging = false}
-    on.click={slide_to(event)}
   >
     <Axes scale={@scale}/>
     <Lines rule={rule} amounts={@amounts} scale={@scale}/>

@@ -1,4 +1,4 @@
-import test_tabs { BrowserTab, css, open_tab, role }
+import test_tabs { BrowserTab, css, open_blank_tab, open_tab, role }
 import ./helpers { number_in }
 
 with test_tabs
@@ -42,4 +42,14 @@ test "dragging on the chart moves the estate until the button is let go" {
   tab.pointer_up()
   tab.point_at(chart, 100.0, 100.0)
   expect tab.value("Estate") == "600"
+}
+
+test "a finger moves the estate only when it lifts" {
+  tab = open_blank_tab()
+  tab.add_touch_screen()
+  tab.visit("/")
+  tab.finger_down(css(".growth"), 270.0, 100.0)
+  expect tab.value("Estate") == "200"
+  tab.finger_up()
+  expect tab.value("Estate") == "300"
 }
