@@ -29,6 +29,7 @@
 html, body { background: var(--paper) }
 h1, h2, h3 { font-family: var(--font-heading); font-weight: 600; letter-spacing: 0 }
 [lang="he"] { font-family: var(--font-hebrew) }
+#top, #casebook { outline: none }
 
 main {
   display: flex;

@@ -1,4 +1,6 @@
 import widgets/toasts
+import ./case_strip { CaseStrip }
+import ./casebook { Casebook }
 import ./claims_editor { ClaimsEditor }
 import ./close_up { CloseUp }
 import ./comparison { Comparison }
@@ -8,7 +10,7 @@ import ./vessel_cards { VesselCards }
 
 view Page() {
   <main>
-    <header class="masthead">
+    <header class="masthead" id="top" tabindex="-1">
       <hgroup>
         <h1>"Dividing a Contested Estate"</h1>
         <p>
@@ -20,11 +22,13 @@ view Page() {
         <small>"“Two are holding a garment”"</small>
       </p>
     </header>
+    <CaseStrip/>
     <ClaimsEditor/>
     <EstateBar/>
     <VesselCards dispute={study.current}/>
     <Comparison dispute={study.current}/>
     <CloseUp/>
+    <Casebook/>
     <toasts.ToastList/>
   </main>
 }

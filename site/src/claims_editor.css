@@ -1,4 +1,4 @@
-.claims { display: flex; align-items: start; gap: 0.6rem; margin-top: 0.75rem }
+.claims { display: flex; align-items: start; gap: 0.6rem }
 h2 { flex: none; width: 4rem; font-size: 1.3rem; line-height: 2.5rem }
 
 .claimants { display: flex; flex: 1; flex-wrap: wrap; align-items: center; gap: 0.5rem; outline: none }

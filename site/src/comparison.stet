@@ -4,8 +4,7 @@ import extra/data_table
 import ./dispute { Dispute }
 import ./division { Division }
 import ./favor
-import ./fraction { Fraction }
-import ./labels { Exact, Name }
+import ./labels { Exact, Name, percent }
 import ./vessels { Rule }
 import ./wording
 
@@ -76,5 +75,3 @@ view Award(division: Division, who: Size) {
     </div>
   </div>
 }
-
-fn percent(part: Fraction) -> F64 { (part.to_float() * 10_000.0).round() / 100.0 }

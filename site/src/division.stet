@@ -48,6 +48,12 @@ pub fn Division.part_paid(self, who: Size) -> Fraction {
   Fraction(@parts[who], @amounts[who] * @denominator)
 }
 
+pub fn Division.part_of_estate(self, who: Size) -> Fraction {
+  require who < @parts.size and @estate > 0
+
+  Fraction(@parts[who], @estate * @denominator)
+}
+
 // The first of those who have the largest claim.
 pub fn Division.largest_claimant(self) -> Size {
   @amounts.find(largest_of(@amounts)) else panic("the largest claim is one of the claims")

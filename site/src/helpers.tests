@@ -22,3 +22,16 @@ pub fn awards_shown(tab: BrowserTab, rule: Rule) -> List<Text> {
 pub fn number_in(tab: BrowserTab, selector: Str, attribute: Str) -> F64 {
   tab.attribute(css(selector), attribute)?.to_float() else panic("{attribute} isn't a number")
 }
+
+// The letters of those whom each rule favors, on a case's card.
+pub fn favored_shown(tab: BrowserTab, card: Str) -> List<Text> {
+  List.filled_by(4, rule => {
+    var letters = ""
+    for who in 0..8 {
+      seal = css("{card} .favors:nth-of-type({2 * rule + 2}) .who-{who}")
+      if tab.count(seal) > 0 { letters.add(tab.attribute(seal, "aria-label") else "?") }
+    }
+
+    letters
+  })
+}

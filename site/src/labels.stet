@@ -27,3 +27,6 @@ pub view Seal(who: Size) {
 pub view Name(dispute: Dispute, who: Size) {
   <span class="name"><Seal who={who}/><bdi>{dispute.name(who)}</bdi></span>
 }
+
+// For the width of a bar, to two places.
+pub fn percent(part: Fraction) -> F64 { (part.to_float() * 10_000.0).round() / 100.0 }

@@ -1,19 +1,19 @@
 // The dispute that's being studied, and the ways to change it.
 import widgets/toasts
 import ./amounts { Amount }
-import ./dispute { Claimant, Dispute }
+import ./classics
+import ./dispute { Dispute }
 
 // How long it takes to pour from an empty estate to a full one.
 const pouring_ms = 12_000.0
 
-const three_wives: List<Claimant> = [
-  Claimant { name: "First wife", amount: 100 },
-  Claimant { name: "Second wife", amount: 200 },
-  Claimant { name: "Third wife", amount: 300 },
-]
-
-pub var current = Dispute.of(three_wives, 200) else panic("the first case isn't valid")
+pub var current = classics.opening.dispute
 pub var is_pouring = false
+
+pub fn open(dispute: Dispute) {
+  stop_pouring()
+  @current = dispute
+}
 
 pub fn set_estate(estate: Int) {
   stop_pouring()
