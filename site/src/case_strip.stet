@@ -1,12 +1,19 @@
-// The line that names the case being studied.
+// The line that names the case being studied, with the buttons that keep it.
 import icons { Icon }
+import widgets/dialog
 import ./cases
+import ./shelf { SavedCase }
+import ./study
 
 pub view CaseStrip() {
+  var is_saving = false
+
   <section class="case-strip" aria-label="This case">
     <p>
       if cases.classic is some(classic) {
         <strong>"{classic.title}. "</strong>{classic.story}
+      } else if cases.own is some(own) {
+        <strong><bdi>{own.title}</bdi></strong>
       } else {
         <strong>"A case of your own."</strong>
       }
@@ -21,6 +28,40 @@ pub view CaseStrip() {
       >
         <Icon name={icons.book_open}/>"Other cases"
       </button>
+      <button
+        class="ghost"
+        on.click={
+          study.stop_pouring()
+          @is_saving = true
+        }
+      >
+        <Icon name={icons.bookmark}/>"Save case"
+      </button>
     </div>
+    if @is_saving { <SaveDialog on.close={@is_saving = false}/> }
   </section>
+}
+
+view SaveDialog(on.close) {
+  var title = ""
+
+  fn save() {
+    if @title.is_blank() { return }
+    if cases.save(SavedCase { title: @title.trim(), dispute: study.current }) { on.close() }
+  }
+
+  <dialog.Dialog aria-label="Save this case" on.close={on.close()}>
+    <form on.submit={save()}>
+      <h2>"Save this case"</h2>
+      <label>
+        "Title"
+        <input autofocus dir="auto" maxlength="60" autocomplete="off" value={edit @title}/>
+      </label>
+      <small class="muted">"The claims and the estate are kept in this browser."</small>
+      <footer>
+        <button type="button" on.click={on.close()}>"Cancel"</button>
+        <button class="primary" disabled={@title.is_blank()}>"Save"</button>
+      </footer>
+    </form>
+  </dialog.Dialog>
 }

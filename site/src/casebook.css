@@ -8,3 +8,4 @@
 }
 
 .shelf > :global(li) { margin: 0 }
+.shelf:empty { display: none }

@@ -5,7 +5,7 @@ import ./division { Division, divide }
 import ./vessels { Rule }
 
 pub data Claimant { name: Text, amount: Amount }
-Claimant is Json
+pub Claimant is Json
 
 // Only this file can change a Dispute, and one that's read from a link or from storage is tested
 // against these claims. So the page never holds one that can't be divided.
@@ -13,7 +13,7 @@ pub type Dispute { pub readonly claimants: List<Claimant>, pub readonly estate: 
   claim 2 <= @claimants.size <= max_claimants
   claim @estate <= @claimants.sum(claimant => Int(claimant.amount))
 
-Dispute is Json
+pub Dispute is Json
 
 // Returns none if there are too few or too many claimants, or the estate is more than they claim.
 pub fn Dispute.of(take claimants: List<Claimant>, estate: Estate) -> Dispute? {

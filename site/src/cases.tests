@@ -1,0 +1,78 @@
+import test_tabs { BrowserTab, css, open_tab }
+import ./helpers { awards_shown, enter, favored_shown }
+
+with test_tabs
+
+fn save_as(tab: BrowserTab, title: Str) {
+  tab.click("Save case")
+  enter(tab, "Title", title)
+}
+
+fn titles(tab: BrowserTab) -> List<Text> { tab.texts(css(".saved h3")) }
+
+test "a saved case outlasts a reload, shows whom each rule favors, and opens" {
+  tab = open_tab("/")
+  enter(tab, "Claim of A", "400")
+  enter(tab, "Estate", "700")
+  save_as(tab, " Tuesday ")
+  expect tab.texts(css(".case-strip strong")) == ["Tuesday"]
+  tab.click("Open The contested garment, estate of 100")
+  tab.reload()
+  expect favored_shown(tab, ".saved > li") == ["", "BC", "A", "A"]
+  tab.click("Open Tuesday, estate of 700")
+  expect awards_shown(tab, :talmud) == ["333 1/3", "133 1/3", "233 1/3"]
+}
+
+test "a case needs a title, and a canceled form saves nothing" {
+  tab = open_tab("/")
+  save_as(tab, "  ")
+  expect tab.is_disabled("Save")
+  tab.type("Title", "Never mind")
+  tab.click("Cancel")
+  expect titles(tab).is_empty()
+  tab.click("Save case")
+  expect tab.value("Title") == ""
+}
+
+test "saving twice keeps one copy, and a shared title replaces nothing" {
+  tab = open_tab("/")
+  save_as(tab, "Lesson")
+  save_as(tab, "Lesson")
+  expect titles(tab) == ["Lesson"]
+  enter(tab, "Estate", "0")
+  save_as(tab, "Lesson")
+  expect tab.texts(css(".saved hgroup p")) == ["Estate of 0", "Estate of 200"]
+}
+
+test "a double click deletes one case, and Undo brings it back" {
+  tab = open_tab("/")
+  save_as(tab, "One")
+  save_as(tab, "Two")
+  tab.double_click("Delete Two")
+  expect titles(tab) == ["One"]
+  tab.click("Undo")
+  expect titles(tab) == ["Two", "One"]
+}
+
+test "two tabs save, delete and undo without losing each other's cases" {
+  (tab, other) = (open_tab("/"), open_tab("/"))
+  save_as(tab, "One")
+  other.click("Save case")
+  other.type("Title", "Two")
+  tab.click("Delete One")
+  other.click("Save")
+  tab.click("Undo")
+  expect titles(tab) == ["One", "Two"] and titles(other) == ["One", "Two"]
+}
+
+test "a case that the browser won't keep isn't called saved, and can be tried again" {
+  tab = open_tab("/")
+  tab.set_storage_full(true)
+  save_as(tab, "One")
+  expect tab.value("Title") == "One" and not tab.is_visible("Saved under “Your cases”.")
+  tab.set_storage_full(false)
+  tab.click("Save")
+  expect tab.is_visible("Saved under “Your cases”.")
+  tab.reload()
+  expect titles(tab) == ["One"]
+}

@@ -1,0 +1,25 @@
+// The cases that a student has saved.
+import json { Json }
+import ./dispute { Dispute }
+
+pub data SavedCase { title: Text, dispute: Dispute }
+pub SavedCase is Json
+
+// The newest is first. Two cases may share a title, so saving one never replaces another.
+pub type Shelf { pub readonly cases: List<SavedCase> }
+pub Shelf is Json
+
+pub fn Shelf.new() -> Shelf { Shelf { cases: [] } }
+
+// Saving the very same case again changes nothing.
+pub fn Shelf.add(edit self, case: SavedCase) {
+  claim @cases == if old @cases.has(case) { old @cases } else { [case] + old @cases }
+
+  if not @cases.has(case) { @cases.insert(0, case) }
+}
+
+pub fn Shelf.remove(edit self, case: SavedCase) {
+  claim @cases == (old @cases).filter(other => other != case)
+
+  @cases.retain(other => other != case)
+}
