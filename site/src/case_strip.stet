@@ -1,6 +1,7 @@
 // The line that names the case being studied, with the buttons that keep it.
 import icons { Icon }
 import widgets/dialog
+import ./address
 import ./cases
 import ./shelf { SavedCase }
 import ./study
@@ -36,6 +37,9 @@ pub view CaseStrip() {
         }
       >
         <Icon name={icons.bookmark}/>"Save case"
+      </button>
+      <button class="ghost" on.click={address.copy_link()}>
+        <Icon name={icons.link}/>"Copy link"
       </button>
     </div>
     if @is_saving { <SaveDialog on.close={@is_saving = false}/> }

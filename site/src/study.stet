@@ -1,5 +1,6 @@
 // The dispute that's being studied, and the ways to change it.
 import widgets/toasts
+import ./address
 import ./amounts { Amount }
 import ./classics
 import ./dispute { Dispute }
@@ -7,7 +8,7 @@ import ./dispute { Dispute }
 // How long it takes to pour from an empty estate to a full one.
 const pouring_ms = 12_000.0
 
-pub var current = classics.opening.dispute
+pub var current = address.linked() else classics.opening.dispute
 pub var is_pouring = false
 
 pub fn open(dispute: Dispute) {

@@ -1,0 +1,41 @@
+import test_tabs { open_tab, wait }
+import ./helpers { awards_shown, enter }
+
+with test_tabs
+
+test "a reload comes back to the same claims and estate" {
+  tab = open_tab("/")
+  enter(tab, "Claim of A", "40")
+  tab.type("Slide the estate", "100")
+  wait(1s)
+  tab.reload()
+  expect awards_shown(tab, :talmud) == ["20", "40", "40"]
+}
+
+test "changing the address doesn't interrupt typing" {
+  tab = open_tab("/")
+  tab.type("Name of A", "Leah")
+  tab.type("Claim of A", "4")
+  wait(1s)
+  expect tab.is_focused("Claim of A") and tab.value("Claim of A") == "4"
+}
+
+test "a link that's copied right after a change opens that case in another browser" {
+  tab = open_tab("/")
+  tab.type("Name of A", "לאה & \"sons\" #1 + 100%")
+  tab.type("Slide the estate", "400")
+  tab.click("Copy link")
+  expect tab.is_visible("Copied a link to this case.")
+  link = tab.copied() else ""
+  expect link.starts_with("http")
+  friend = open_tab("/?{link.cut('?').1 else ""}", browser: "friend")
+  expect friend.value("Name of A") == "לאה & \"sons\" #1 + 100%"
+  expect awards_shown(friend, :talmud) == ["50", "125", "225"]
+}
+
+test "a damaged link says so, and shows the opening case" {
+  too_much = `{"claimants":[{"name":"","amount":1},{"name":"","amount":2}],"estate":4}`
+  tab = open_tab("/?case={each("", "nonsense", too_much)}")
+  expect tab.is_visible("That link’s case couldn’t be read, so here is the opening case.")
+  expect awards_shown(tab, :talmud) == ["50", "75", "75"]
+}
