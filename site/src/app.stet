@@ -5,6 +5,7 @@ import ./claims_editor { ClaimsEditor }
 import ./close_up { CloseUp }
 import ./comparison { Comparison }
 import ./estate_bar { EstateBar }
+import ./sources { Sources }
 import ./study
 import ./vessel_cards { VesselCards }
 
@@ -29,6 +30,7 @@ view Page() {
     <Comparison dispute={study.current}/>
     <CloseUp/>
     <Casebook/>
+    <Sources/>
     <toasts.ToastList/>
   </main>
 }

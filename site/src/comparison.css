@@ -7,3 +7,5 @@
 .bar { position: relative; height: 0.45rem; border-radius: 1rem; background: var(--rule); print-color-adjust: exact }
 .paid { height: 100%; border-radius: inherit; background: var(--who) }
 .notch { position: absolute; inset-block: -3px; width: 2px; margin-left: -1px; background: var(--foreground) }
+
+.sheet { --background: var(--sheet); padding-block: 0.25rem }

@@ -42,9 +42,11 @@ pub view Comparison(dispute: Dispute) {
         " of their claim, which is the notch on each bar. A rule favors whoever it pays more than that."
       </p>
     </hgroup>
-    <data_table.Table table={@table} label="Awards under each rule">
-      view cell(row, field) { <Cell dispute={dispute} who={row.who} field={field}/> }
-    </data_table.Table>
+    <div class="sheet">
+      <data_table.Table table={@table} label="Awards under each rule">
+        view cell(row, field) { <Cell dispute={dispute} who={row.who} field={field}/> }
+      </data_table.Table>
+    </div>
   </section>
 }
 
