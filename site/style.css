@@ -5,15 +5,12 @@
 :root {
   --font-heading: "Iowan Old Style", "Palatino Linotype", Palatino, "Liberation Serif", serif;
   --font-hebrew: "Frank Ruehl CLM", FrankRuehl, David, "Times New Roman", serif;
-  --paper: light-dark(#f7f1e3, #14161c);
-  --sheet: light-dark(#fffdf7, #1d2028);
-  --rule: light-dark(#dfd4bb, #383c48);
+  --paper: light-dark(#f7f1e3, #0c0b0a);
+  --sheet: var(--background);
+  --rule: light-dark(#dfd4bb, #383530);
   --gold: light-dark(#b98a2e, #d6ac58);
   --night: #101c33;
   --gutter: clamp(0.75rem, 3vw, 2rem);
-
-  /* Whatever is scrolled to has to clear the estate's bar. */
-  scroll-padding-top: 7.5rem;
 }
 
 /* Each claimant has one color all over the page. */
@@ -28,8 +25,9 @@
 
 html, body { background: var(--paper) }
 h1, h2, h3 { font-family: var(--font-heading); font-weight: 600; letter-spacing: 0 }
+p { margin: 0 }
 [lang="he"] { font-family: var(--font-hebrew) }
-#top, #casebook { outline: none }
+#top, #casebook { outline: none; scroll-margin-top: 1.25rem }
 
 main {
   display: flex;
@@ -53,8 +51,10 @@ main {
 }
 
 .chapter { display: flex; flex-direction: column; gap: 1rem; margin-top: 2.5rem }
+/* A control that gets the focus has to clear the estate's bar, which would otherwise cover it. */
+.chapter :is(button, [role="tabpanel"]) { scroll-margin-top: 7.5rem }
 .chapter > hgroup h2 { font-size: 1.6rem }
-.chapter > hgroup p { max-width: 52rem; font-size: 0.95rem }
+.chapter > hgroup p { max-width: 64rem; font-size: 0.95rem }
 
 .sheet {
   display: flex;

@@ -15,7 +15,7 @@ view Page() {
       <hgroup>
         <h1>"Dividing a Contested Estate"</h1>
         <p>
-          "There isn’t enough to pay everyone. Slide the estate, and see who gets what under four old rules."
+          "There isn’t enough to pay everyone. Slide the estate, and see who gets what under four classic rules."
         </p>
       </hgroup>
       <p class="epigraph">
@@ -25,10 +25,13 @@ view Page() {
     </header>
     <CaseStrip/>
     <ClaimsEditor/>
-    <EstateBar/>
-    <VesselCards dispute={study.current}/>
-    <Comparison dispute={study.current}/>
-    <CloseUp/>
+    // The estate's bar stays in view only for as long as something that follows it does.
+    <div>
+      <EstateBar/>
+      <VesselCards dispute={study.current}/>
+      <Comparison dispute={study.current}/>
+      <CloseUp/>
+    </div>
     <Casebook/>
     <Sources/>
     <toasts.ToastList/>

@@ -1,3 +1,5 @@
+#casebook { display: flow-root }
+
 .shelf {
   display: grid;
   grid-template-columns: repeat(auto-fill, minmax(min(21rem, 100%), 1fr));

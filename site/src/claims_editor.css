@@ -1,5 +1,5 @@
 .claims { display: flex; align-items: start; gap: 0.6rem }
-h2 { flex: none; width: 4rem; font-size: 1.3rem; line-height: 2.5rem }
+h2 { flex: none; width: 4rem; margin: 0; font-size: 1.3rem; line-height: 2.5rem }
 
 .claimants { display: flex; flex: 1; flex-wrap: wrap; align-items: center; gap: 0.5rem; outline: none }
 
@@ -19,7 +19,7 @@ h2 { flex: none; width: 4rem; font-size: 1.3rem; line-height: 2.5rem }
 .claimant-amount:invalid { border-color: var(--destructive) }
 
 @media (width < 40rem) {
-  .claims { flex-direction: column; align-items: stretch }
+  .claims { flex-direction: column; align-items: stretch; gap: 0 }
   .claimants { gap: 0.3rem }
   .claimant { width: 100% }
   .claimant-name { flex: 1 }

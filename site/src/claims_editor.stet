@@ -20,7 +20,7 @@ pub view ClaimsEditor() {
       if study.current.can_add() {
         <button class="ghost" on.click={add()}><Icon name={icons.plus}/>"Add a claimant"</button>
       } else {
-        <small class="muted">"There is room for {max_claimants} claimants."</small>
+        <small class="muted">"The page holds up to {max_claimants} claimants."</small>
       }
     </div>
   </section>

@@ -31,6 +31,7 @@ pub view CloseUp() {
           </p>
         </hgroup>
         <GrowthChart rule={@rule} dispute={study.current} on.slide={study.set_estate(value)}/>
+        <small class="muted">"Where two awards are the same, one line hides the other."</small>
       </article>
       <PairCheck rule={@rule} dispute={study.current}/>
     </tabs.Panel>

@@ -1,11 +1,23 @@
-.award { width: 10.5rem; max-width: 100%; padding-block: 0.3rem; text-align: start }
-.award > :global(.exact) { font: 600 1.15rem/1.5 var(--font-heading) }
+.award { width: 100%; padding-bottom: 0.5rem; text-align: start; white-space: normal; overflow-wrap: anywhere }
+.award > :global(.exact) { font: 600 clamp(1rem, 1.5vw, 1.15rem)/1.4 var(--font-heading); white-space: normal }
 
-.favored { margin-inline-start: 0.3rem; color: var(--primary-text); font-size: 0.78rem; font-weight: 600 }
+.favored { margin-inline-start: 0.3rem; color: var(--primary-text); font-size: 0.78rem; font-weight: 600; white-space: nowrap }
 .favored::before { content: "▲ " / ""; font-size: 0.8em }
 
 .bar { position: relative; height: 0.45rem; border-radius: 1rem; background: var(--rule); print-color-adjust: exact }
 .paid { height: 100%; border-radius: inherit; background: var(--who) }
 .notch { position: absolute; inset-block: -3px; width: 2px; margin-left: -1px; background: var(--foreground) }
 
-.sheet { --background: var(--sheet); padding-block: 0.25rem }
+.sheet { padding-block: 0.25rem }
+
+/* The columns keep their widths while the figures in them change. */
+.sheet :global(table) { width: 100%; table-layout: fixed }
+
+@media (width >= 40rem) {
+  .sheet :global(th), .sheet :global(td) { white-space: normal }
+  .sheet :global(th:nth-child(1)) { width: 17% }
+  .sheet :global(th:nth-child(2)) { width: 5.75rem }
+  .sheet :global(th:nth-child(3)), .sheet :global(td:nth-child(3)) { padding-inline-start: 0.75rem }
+  .sheet :global(td:has(.award)) { vertical-align: bottom }
+  .award { padding-top: 0.3rem }
+}

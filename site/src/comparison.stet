@@ -13,7 +13,7 @@ pub Row is fields.Fields
 
 fn columns() -> List<data_table.Column> {
   var all: List<data_table.Column> = [
-    data_table.column("name", "Claimant", has_data: false),
+    data_table.column("name", "Claimant", cell_class: "wrap", has_data: false),
     data_table.column("amount", "Claim"),
   ]
 

@@ -5,10 +5,9 @@
   display: flex;
   align-items: center;
   gap: 1.25rem;
-  margin-inline: calc(-1 * var(--gutter));
+  margin: 0 calc(-1 * var(--gutter)) 0.25rem;
   padding: 0.6rem var(--gutter);
   background: var(--paper);
-  box-shadow: 0 6px 6px -2px var(--paper);
 }
 
 .size { display: flex; flex: none; align-items: center; gap: 0.6rem }

@@ -1,3 +1,4 @@
+import json
 import test_tabs { BrowserTab, css }
 import ./amounts { Amount, Estate }
 import ./dispute { Claimant, Dispute }
@@ -34,4 +35,12 @@ pub fn favored_shown(tab: BrowserTab, card: Str) -> List<Text> {
 
     letters
   })
+}
+
+// The address of a case with eight long names, large claims and long fractions.
+pub fn crowded_link() -> Text {
+  amounts: List<Amount> = [1_000_000, 999_983, 3, 750_019, 999_983, 41, 500_009, 250_007]
+  claimants = amounts.map(amount => Claimant { name: "The heirs of Yehoshua ben Gamla", amount })
+  dispute = Dispute.of(claimants, 3_141_593) else panic("the test's dispute isn't valid")
+  "/?case={json.encode(dispute)}"
 }

@@ -1,5 +1,5 @@
 .pairs { display: flex; flex-wrap: wrap; align-items: center; gap: 0.35rem }
-.pair { gap: 0.15rem; padding-inline: 0.45rem; background: none; border-color: var(--rule) }
+.pair { gap: 0.15rem; padding-inline: 0.45rem; border: 1px solid var(--rule); background: none }
 .pair[aria-pressed="true"] { background: var(--selected); border-color: var(--primary-text); box-shadow: 0 0 0 1px var(--primary-text) }
 .pair > span:last-child { display: inline-flex }
 .tally { margin-inline-start: auto; color: var(--muted-foreground); font-size: 0.85rem }

@@ -43,11 +43,11 @@ dl div { display: flex; flex-wrap: wrap; align-items: baseline; column-gap: 0.5r
 dt { color: inherit; font-size: 0.9rem; font-weight: 400 }
 dd { margin: 0 0 0 auto; font: 600 1.2rem/1.35 var(--font-heading) }
 
-@media (width < 56rem) {
+@media (width < 48rem) {
   .cards { grid-template-columns: repeat(2, minmax(0, 1fr)); gap: 0.5rem }
 }
 
-@media (width < 34rem) {
+@media (width < 34rem), (48rem <= width < 64rem) {
   .rule-card { padding: 0.7rem }
   h2 { font-size: 1.1rem }
   hgroup p, .reading, dt { font-size: 0.78rem }

@@ -1,0 +1,30 @@
+import test_tabs { css, open_tab, wait }
+import ./helpers { crowded_link }
+
+with test_tabs
+
+test "the slider can be used from further down the page, which stays where it is" {
+  tab = open_tab("/")
+  tab.click("B and C, unchanged")
+  chart = tab.bounding_box(css(".growth"))
+  tab.focus("Slide the estate")
+  tab.press("right")
+  wait(1s)
+  expect tab.value("Estate") == "201"
+  expect (tab.bounding_box(css(".growth")).y - chart.y).abs() < 1.0
+}
+
+test "the most crowded case fits a phone, a tablet and a desk" {
+  tab = open_tab(crowded_link())
+  tab.resize(each(360, 820, 1280), 740)
+  expect tab.count(css(".claimant")) == 8
+  expect not tab.overflows_horizontally(css("html"))
+  expect not tab.overflows_horizontally(css(".rule-proportional"))
+  table = tab.bounding_box(css(".comparison table"))
+  expect table.width <= tab.bounding_box(css(".comparison .sheet")).width
+}
+
+test "no run of clicks and typing breaks the page" {
+  set_time_limit(120s)
+  open_tab("/").run_random_steps(120)
+}
