@@ -16,7 +16,9 @@ view SavedCases() {
   <section class="chapter">
     <hgroup>
       <h2>"Your cases"</h2>
-      if cases.saved.is_empty() {
+      if cases.is_unreadable {
+        <p class="danger">"The cases that were saved in this browser can’t be read."</p>
+      } else if cases.saved.is_empty() {
         <p>
           "You have none yet. Set some claims and press “Save case” to see here whom each rule favors."
         </p>

@@ -8,6 +8,7 @@ import ./study
 
 live stored = storage.slot("saved-cases", Shelf())
 pub live saved = @stored.value.cases
+pub live is_unreadable = @stored.is_unreadable
 
 // A case is known by its claimants, so it keeps its name while the estate slides.
 pub live classic = classics.all.first_where(it => it.dispute.claimants == study.current.claimants)

@@ -76,3 +76,11 @@ test "a case that the browser won't keep isn't called saved, and can be tried ag
   tab.reload()
   expect titles(tab) == ["One"]
 }
+
+test "damaged storage isn't passed off as an empty shelf" {
+  tab = open_tab("/")
+  tab.store(:local, "saved-cases", "[broken")
+  expect tab.is_visible("The cases that were saved in this browser can’t be read.")
+  save_as(tab, "Afresh")
+  expect titles(tab) == ["Afresh"]
+}
