@@ -13,9 +13,7 @@ pub proof fn proportional_shares_are_even(amounts: [Amount], estate: Estate, who
 
   spec level = find_level(:proportional, amounts, estate)
   prove volume(:proportional, amounts, largest_of(amounts), 0) == 0
-  prove volume(:proportional, amounts, largest_of(amounts), 1) == 2 * amounts.sum()
   prove level.mark == 0 and level.rise == 2 * estate and level.span == 2 * amounts.sum()
-  prove division.parts[who] == 2 * amounts[who] * level.rise
 }
 
 // Someone gets less than another only if they've been paid in full.
@@ -38,7 +36,6 @@ pub proof fn losses_are_equal(amounts: [Amount], estate: Estate, one: Size, othe
   claim if loss < other_loss { division.parts[one] == 0 }
 
   spec level = find_level(:equal_losses, amounts, estate)
-  hanging_vessel(amounts[one], largest_of(amounts), level)
   hanging_vessel(amounts[other], largest_of(amounts), level)
 }
 
@@ -55,6 +52,8 @@ pub proof fn every_pair_shares_a_garment(
   spec level = find_level(:talmud, amounts, estate)
   halved_vessel(amounts[one], largest_of(amounts), level)
   halved_vessel(amounts[other], largest_of(amounts), level)
+
+  // The prover finds this step by itself, but it's the reason that the law holds.
   halved_vessels_share_a_garment(
     amounts[one] * level.span,
     amounts[other] * level.span,
@@ -85,6 +84,7 @@ pub proof fn more_never_hurts(
       volume_never_falls(rule, amounts, largest, high.mark + 1, low.mark)
     }
 
+    // More water stands higher, and no vessel holds less when it does.
     prove is_at_or_below(low, high)
     higher_water_holds_more(rule, amounts[who], largest, low, high)
   }
@@ -127,6 +127,7 @@ proof fn halved_vessel(amount: Amount, largest: Amount, level: Level) {
   claim 2 * half <= depth(level) + headroom(largest, level)
 }
 
+// Any two halved vessels that share a water level split their water as a garment.
 proof fn halved_vessels_share_a_garment(half: Int, other_half: Int, below: Int, above: Int) {
   require below >= 0 and above >= 0
   require 0 <= 2 * half <= below + above and 0 <= 2 * other_half <= below + above
@@ -160,6 +161,5 @@ proof fn higher_water_holds_more(
   if low.mark < high.mark {
     spec between = held(rule, amount, largest, high.mark)
     prove held_at(rule, amount, largest, low) <= between * low.span
-    prove between * high.span <= held_at(rule, amount, largest, high)
   }
 }
