@@ -60,6 +60,7 @@ pub fn Dispute.set_estate(edit self, wanted: Int) {
 
 pub fn Dispute.rename(edit self, who: Size, name: Str) {
   require who < @claimants.size
+  claim @claimants[who].name == name
   claim @amounts() == old @amounts() and @estate == old @estate
 
   @claimants[who].name = name
@@ -69,6 +70,7 @@ pub fn Dispute.rename(edit self, who: Size, name: Str) {
 // them.
 pub fn Dispute.set_amount(edit self, who: Size, amount: Amount) {
   require who < @claimants.size
+  claim @amounts() == (old @amounts()).with_item_at(who, amount)
   claim @estate == min(old @estate, @total())
 
   @claimants[who].amount = amount
