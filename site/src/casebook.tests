@@ -33,6 +33,7 @@ test "a card shows how each rule cuts the estate, and whom it favors" {
   expect favored_shown(tab, card) == ["", "A", "C", "AB"]
   expect tab.texts(css("{card} .favors"))[0] == "favors nobody"
   expect tab.attribute(css("{card} .slices:nth-of-type(7) .who-1"), "style") == "width: 37.5%;"
+  expect tab.attribute(css("{card} .slices:nth-of-type(7) .who-0"), "style") == "width: 25%;"
   expect favored_shown(tab, ".classics > li:nth-child(6)") == ["", "ABCD", "DE", "E"]
 }
 

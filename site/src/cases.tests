@@ -17,6 +17,7 @@ test "a saved case outlasts a reload, shows whom each rule favors, and opens" {
   save_as(tab, " Tuesday ")
   expect tab.texts(css(".case-strip strong")) == ["Tuesday"]
   tab.click("Open The contested garment, estate of 100")
+  expect not tab.is_visible("Undo")
   tab.reload()
   expect favored_shown(tab, ".saved > li") == ["", "BC", "A", "A"]
   tab.click("Open Tuesday, estate of 700")

@@ -53,3 +53,11 @@ test "a finger moves the estate only when it lifts" {
   tab.finger_up()
   expect tab.value("Estate") == "300"
 }
+
+test "each letter is beside the end of its line" {
+  tab = open_tab("/")
+  expect tab.texts(css(".growth .letter")) == ["A", "B", "C"]
+  for who, amount in [100.0, 200.0, 300.0] {
+    expect number_in(tab, ".growth g.who-{who} circle", "cy") == 330.0 - amount
+  }
+}

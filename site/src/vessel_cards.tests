@@ -60,3 +60,17 @@ test "the glass is drawn to the scale of the claims, and the water to that of th
     }
   }
 }
+
+test "the water and its reading are right when the largest claim isn't the last" {
+  tab = open_tab("/")
+  tab.click("Open Jacob’s four sons, estate of 120")
+  expect tab.texts(css(".rule-talmud .reading"))
+    == ["Everyone gets 55, or half their claim if that is less."]
+  zuz = area(tab, :talmud, 3, "glass") / 30.0
+  for who, award in [55.0, 30.0, 20.0, 15.0] {
+    expect (area(tab, :talmud, who, "water") / zuz - award).abs() < 0.001
+  }
+
+  surface = number_in(tab, ".rule-talmud .who-0 .water:nth-of-type(2)", "y")
+  expect number_in(tab, ".rule-talmud .waterline", "y1") == surface
+}
