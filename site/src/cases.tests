@@ -1,12 +1,7 @@
 import test_tabs { BrowserTab, css, open_tab }
-import ./helpers { awards_shown, enter, favored_shown }
+import ./helpers { awards_shown, enter, favored_shown, save_as }
 
 with test_tabs
-
-fn save_as(tab: BrowserTab, title: Str) {
-  tab.click("Save case")
-  enter(tab, "Title", title)
-}
 
 fn titles(tab: BrowserTab) -> List<Text> { tab.texts(css(".saved h3")) }
 

@@ -16,6 +16,11 @@ pub fn enter(tab: BrowserTab, field: Str, text: Str) {
   tab.press("enter")
 }
 
+pub fn save_as(tab: BrowserTab, title: Str) {
+  tab.click("Save case")
+  enter(tab, "Title", title)
+}
+
 pub fn awards_shown(tab: BrowserTab, rule: Rule) -> List<Text> {
   tab.texts(css(".rule-{rule.name} dd"))
 }
