@@ -24,6 +24,18 @@ It's written in Stet, whose pages are experimental. It has been tried only in Ch
 - **Will a teacher check the sources?** The quotations, translations and attributions were written
   without the books at hand.
 
+## The heading above the claims
+
+- Opening a case, saved or classic, heads the page with that case's title. So does saving one, unless
+  the browser won't keep it. Only a classic case shows a story.
+- Moving the estate, by any means, never changes the heading.
+- After a reload, a link, a change to the claimants, or deleting the case that's named (in any tab),
+  nothing says which case is meant. The page then chooses among the cases with exactly these names
+  and claims. It prefers those with this very estate, then a classic one, then the newest saved,
+  which is the first under "Your cases". If there is none, the heading is "A case of your own."
+- It chooses again if you undo that deletion, unless you've opened or saved a case since. It also
+  chooses again if the heading names no case, and Undo or another tab adds one.
+
 ## The rules that it keeps
 
 These are proved, for every dispute that the page can hold:
@@ -40,8 +52,12 @@ These are proved, for every dispute that the page can hold:
 - The functions that decide whether someone is favored, and whether a pair passes the garment test,
   agree with those definitions.
 - Adding a case to the list of saved ones, or removing one, leaves the others as they were.
+- The heading never names a case whose names or claims differ from those on the page.
+- The functions that set the heading take the case that's opened, keep it while the claimants stay
+  the same and it isn't deleted, and otherwise choose in the order given above.
 
-The first two are claims on `Division` in division.stet, and the next four are in laws.stet.
+The first two are claims on `Division` in division.stet, and the next four are in laws.stet. The
+last two are in heading.stet.
 
 These are only tested:
 
@@ -50,6 +66,8 @@ These are only tested:
   the bars, the chart, the garment's steps and each claimant's best rule. Drawings use floats.
 - Editing, pouring, Undo, links and the browser's storage, including two tabs at once, full storage
   and damaged data.
+- That each control tells those functions what happened, so that the heading names the case you last
+  opened or saved. Generated sessions compare the page with a plain model of the heading's rules.
 - The layout fits a phone, a tablet and a desk.
 
 ## Other things that you'd notice
@@ -71,7 +89,7 @@ All the files are in site/src.
 
 | | Files |
 |-|-|
-| The rules, with no vars or views | amounts, fraction, vessels, division, garment, laws, favor, dispute, shelf |
+| The rules, with no vars or views | amounts, fraction, vessels, division, garment, laws, favor, dispute, shelf, heading |
 | Geometry and words | glassware, growth, wording, classics |
 | State | study, cases, address |
 | Views | app and the rest, most with a style sheet beside them |

@@ -11,12 +11,10 @@ pub view CaseStrip() {
 
   <section class="case-strip" aria-label="This case">
     <p>
-      if cases.classic is some(classic) {
-        <strong>"{classic.title}. "</strong>{classic.story}
-      } else if cases.own is some(own) {
-        <strong><bdi>{own.title}</bdi></strong>
-      } else {
-        <strong>"A case of your own."</strong>
+      match study.named_case {
+        some(:classic(classic)) => { <strong>"{classic.title}. "</strong>{classic.story} }
+        some(:saved(own)) => <strong><bdi>{own.title}</bdi></strong>
+        none => <strong>"A case of your own."</strong>
       }
     </p>
     <div class="row">

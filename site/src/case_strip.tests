@@ -96,3 +96,105 @@ test "a classic case that's saved goes by its new title, with no story, until a 
   reload(tab)
   expect heading(tab) == three_wives
 }
+
+test "a heading that was guessed stays too, however the estate moves" {
+  tab = open_small_estate()
+  reload(tab)
+  tab.set_frame_rate(10)
+  always(
+    () => heading(tab) == "Small estate",
+    () => {
+      tab.type("Slide the estate", "500")
+      tab.click("Pour")
+      wait(4s)
+      tab.click("Pour")
+      wait(13s)
+      tab.click(css(".growth"))
+    },
+  )
+
+  expect tab.value("Estate") == "338"
+}
+
+test "deleting some other case, or undoing that, leaves a guessed heading alone" {
+  tab = open_small_estate()
+  save_as(tab, "Spare")
+  enter(tab, "Estate", "500")
+  reload(tab)
+  enter(tab, "Estate", "100")
+  always(
+    () => heading(tab) == "Large estate",
+    () => {
+      tab.click("Delete Spare")
+      tab.click("Undo")
+    },
+  )
+}
+
+test "undoing a deletion chooses again, unless a case has been opened since" {
+  tab = open_small_estate()
+  tab.click("Delete Small estate")
+  tab.click("Undo")
+  expect heading(tab) == "Small estate"
+  wait(1s)
+  tab.click("Delete Small estate")
+  tab.click("Open Large estate, estate of 500")
+  enter(tab, "Estate", "100")
+  tab.click("Undo")
+  expect heading(tab) == "Large estate"
+}
+
+test "a case that Undo brings back names claims that had no title" {
+  tab = open_tab("/")
+  enter(tab, "Claim of A", "150")
+  save_as(tab, "Tuesday")
+  enter(tab, "Claim of A", "160")
+  tab.click("Delete Tuesday")
+  enter(tab, "Claim of A", "150")
+  expect heading(tab) == no_case
+  tab.click("Undo")
+  expect heading(tab) == "Tuesday"
+}
+
+test "another tab's save names claims that had no title, and never renames a case" {
+  (tab, other) = (open_tab("/"), open_tab("/"))
+  enter(tab, "Claim of A", "150")
+  enter(other, "Claim of A", "150")
+  expect heading(tab) == no_case
+  save_as(other, "Theirs")
+  expect heading(tab) == "Theirs"
+  save_as(tab, "Mine")
+  save_as(other, "Newest")
+  expect heading(tab) == "Mine" and heading(other) == "Newest"
+}
+
+test "a case that the browser won't keep doesn't head the page" {
+  tab = open_small_estate()
+  tab.set_storage_full(true)
+  save_as(tab, "Lost")
+  expect heading(tab) == "Small estate"
+  tab.set_storage_full(false)
+  tab.click("Save")
+  expect heading(tab) == "Lost"
+}
+
+test "unsaved claims that Undo brings back don't keep the opened case's title" {
+  tab = open_small_estate()
+  enter(tab, "Claim of A", "160")
+  tab.click("Open Large estate, estate of 500")
+  tab.click("Undo")
+  expect heading(tab) == no_case and tab.value("Claim of A") == "160"
+}
+
+test "cases and links in the format that's already out there open under their titles" {
+  small = `{"claimants":[{"name":"Leah","amount":30},{"name":"","amount":70}],"estate":10}`
+  large = `{"claimants":[{"name":"Leah","amount":30},{"name":"","amount":70}],"estate":90}`
+  shelf = `{"cases":[{"title":"Large","dispute":LARGE},{"title":"Small","dispute":SMALL}]}`
+  tab = open_tab("/")
+  tab.store(:local, "saved-cases", shelf.replace("LARGE", large).replace("SMALL", small))
+  tab.visit("/?case={small}")
+  expect heading(tab) == "Small"
+  tab.click("Open Large, estate of 90")
+  expect heading(tab) == "Large" and awards_shown(tab, :talmud) == ["25", "65"]
+  expect heading(open_tab("/?case={small}", browser: "friend")) == no_case
+}

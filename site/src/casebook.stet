@@ -26,7 +26,7 @@ view SavedCases() {
     </hgroup>
     <ul class="shelf saved">
       for case in cases.saved key json.encode(case) {
-        <CaseCard title={case.title} dispute={case.dispute} on.open={cases.open(case.dispute)}>
+        <CaseCard title={case.title} dispute={case.dispute} on.open={cases.open(:saved(case))}>
           <button class="ghost icon" aria-label="Delete {case.title}" on.click={cases.delete(case)}>
             <Icon name={icons.trash}/>
           </button>
@@ -51,7 +51,7 @@ view ClassicCases() {
           source={classic.source}
           remark={classic.remark}
           dispute={classic.dispute}
-          on.open={cases.open(classic.dispute)}
+          on.open={cases.open(:classic(classic))}
         />
       }
     </ul>

@@ -1,29 +1,24 @@
-// Knows which case is being studied, opens others, and keeps the saved ones in the browser.
+// Opens cases, and keeps the saved ones in the browser.
 import storage
 import widgets/toasts
-import ./classics
-import ./dispute { Dispute }
+import ./heading { Case }
 import ./shelf { SavedCase, Shelf }
 import ./study
 
-live stored = storage.slot("saved-cases", Shelf())
+live stored = storage.slot("saved-cases", Shelf(), on.outside_change: study.follow_saved_cases())
 pub live saved = @stored.value.cases
 pub live is_unreadable = @stored.is_unreadable
 
-// A case is known by its claimants, so it keeps its name while the estate slides.
-pub live classic = classics.all.first_where(it => it.dispute.claimants == study.current.claimants)
-pub live own = @saved.first_where(it => it.dispute.claimants == study.current.claimants)
-
-pub action open(dispute: Dispute) {
+pub action open(case: Case) {
   overlap if running
 
   earlier = study.current
-  was_unsaved = @classic is none and @own is none
-  study.open(dispute)
+  was_unsaved = study.named_case is none
+  study.open(case)
   Window.focus("top")
   Window.scroll_to("top")
   if was_unsaved and await toasts.show_with_button("This replaced your unsaved claims.", "Undo") {
-    study.open(earlier)
+    study.restore(earlier)
   }
 }
 
@@ -31,6 +26,7 @@ pub action open(dispute: Dispute) {
 pub fn save(case: SavedCase) -> Bool {
   @stored.change(it => it.add(case))
   if @stored.has_failed { return false }
+  study.open(:saved(case))
   toasts.show("Saved under “Your cases”.")
   true
 }
@@ -38,8 +34,13 @@ pub fn save(case: SavedCase) -> Bool {
 pub action delete(case: SavedCase) {
   overlap if running
 
+  was_named = study.named_case == Case.saved(case)
   @stored.change(it => it.remove(case))
+  study.follow_saved_cases()
   if await toasts.show_with_button("Deleted “{case.title}”.", "Undo") {
     @stored.change(it => it.add(case))
+
+    // The heading that took this case's place was guessed without it.
+    if was_named { study.guess_case_again() } else { study.follow_saved_cases() }
   }
 }

@@ -1,45 +1,63 @@
-// The dispute that's being studied, and the ways to change it.
+// The dispute that's being studied, the case that heads it, and the ways to change them.
 import widgets/toasts
 import ./address
 import ./amounts { Amount }
+import ./cases
 import ./classics
 import ./dispute { Dispute }
+import ./heading { Case, Headed }
 
 // How long it takes to pour from an empty estate to a full one.
 const pouring_ms = 12_000.0
 
-pub var current = address.linked() else classics.opening.dispute
+var headed = Headed.guessed(address.linked() else classics.opening.dispute, cases.saved)
+pub live current = @headed.dispute
+pub live named_case = @headed.case
 pub var is_pouring = false
 
-pub fn open(dispute: Dispute) {
+pub fn open(case: Case) {
   stop_pouring()
-  @current = dispute
+  @headed = Headed.opened(case)
+}
+
+pub fn restore(dispute: Dispute) {
+  stop_pouring()
+  @headed.revise(dispute, cases.saved)
+}
+
+pub fn follow_saved_cases() { @headed.follow(cases.saved) }
+pub fn guess_case_again() { @headed.guess_again(cases.saved) }
+
+fn change(make_change: fn(edit Dispute)) {
+  var dispute = copy @current
+  make_change(edit dispute)
+  @headed.revise(dispute, cases.saved)
 }
 
 pub fn set_estate(estate: Int) {
   stop_pouring()
-  @current.set_estate(estate)
+  change(it => it.set_estate(estate))
 }
 
-pub fn rename(who: Size, name: Str) { @current.rename(who, name) }
+pub fn rename(who: Size, name: Str) { change(it => it.rename(who, name)) }
 
 pub fn set_amount(who: Size, amount: Amount) {
   stop_pouring()
   estate = @current.estate
-  @current.set_amount(who, amount)
+  change(it => it.set_amount(who, amount))
   tell_if_lowered(estate)
 }
 
 pub fn add_claimant() {
   stop_pouring()
-  if @current.can_add() { @current.add() }
+  if @current.can_add() { change(it => it.add()) }
 }
 
 pub fn remove_claimant(who: Size) {
   if not @current.can_remove() or who >= @current.claimants.size { return }
   stop_pouring()
   estate = @current.estate
-  @current.remove(who)
+  change(it => it.remove(who))
   tell_if_lowered(estate)
 }
 
@@ -51,7 +69,7 @@ fn tell_if_lowered(earlier_estate: Int) {
 
 // Pours from where the estate is now, or from empty if it's full.
 pub fn start_pouring() {
-  if @current.estate == @current.total() { @current.set_estate(0) }
+  if @current.estate == @current.total() { change(it => it.set_estate(0)) }
   @is_pouring = true
 }
 
@@ -69,7 +87,7 @@ task pour {
     // A hidden tab gets no frames, and shouldn't jump ahead when it's shown again.
     poured += F64(total) * min(now - last_frame, 100.0) / pouring_ms
     last_frame = now
-    @current.set_estate(poured.to_int_clamped(0, total))
+    change(it => it.set_estate(poured.to_int_clamped(0, total)))
   }
 
   stop_pouring()
