@@ -7,6 +7,20 @@ fn row_shown(tab: BrowserTab, place: Int) -> List<Text> {
   tab.texts(css(".comparison tbody tr:nth-child({place}) :is(th, td)"))
 }
 
+fn paragraph(tab: BrowserTab) -> Text { tab.texts(css(".comparison hgroup p")).join("|") }
+
+test "a full or an empty estate is said to favor nobody" {
+  tab = open_tab("/")
+  enter(tab, "Estate", "600")
+  expect paragraph(tab) == "The estate pays every claim in full, so no rule favors anyone."
+  enter(tab, "Estate", "0")
+  expect paragraph(tab) == "There is nothing to divide, so no rule favors anyone."
+  enter(tab, "Estate", "599")
+  expect paragraph(tab)
+    == "The estate could pay everyone 599/600 of their claim, which is the notch on each bar. "
+      + "A rule favors whoever it pays more than that."
+}
+
 test "the table has each award, who is favored, and each claimant's best rule" {
   tab = open_tab("/")
   expect tab.texts(css(".comparison hgroup .exact")) == ["1/3"]
