@@ -1,5 +1,7 @@
+import json
 import test_tabs { BrowserTab, css, open_tab }
-import ./helpers { enter }
+import ./amounts { Amount }
+import ./helpers { dispute_of, enter }
 
 with test_tabs
 
@@ -19,6 +21,26 @@ test "a full or an empty estate is said to favor nobody" {
   expect paragraph(tab)
     == "The estate could pay everyone 599/600 of their claim, which is the notch on each bar. "
       + "A rule favors whoever it pays more than that."
+}
+
+// This reads the whole page, so it covers any other sentence that's worded in this way.
+test "a part of a claim is only ever given as a true fraction" (one: Amount, other: Amount) {
+  total = Int(one) + other
+  tab = open_tab("/?case={json.encode(dispute_of([one, other], 0))}")
+  for estate in [total, total - 1, total / 2, 1, 0] {
+    tab.type("Slide the estate", "{estate}")
+    is_partial = 0 < estate < total
+    expect paragraph(tab).ends_with("no rule favors anyone.") == not is_partial
+    expect is_partial or tab.count(css(".comparison .favored")) == 0
+
+    pieces = tab.texts(css("main")).join("").split_text(" of their claim").list()
+    expect (pieces.size > 1) == is_partial
+    for piece in pieces[..pieces.size - 1] {
+      figure = (piece.cut_last(' ').1 else piece).replace(",", "")
+      (over, under) = figure.cut('/')
+      expect (over.to_int() else 0) * total == estate * (under?.to_int() else 0) and figure.has('/')
+    }
+  }
 }
 
 test "the table has each award, who is favored, and each claimant's best rule" {
