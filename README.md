@@ -51,6 +51,7 @@ These are proved, for every dispute that the page can hold:
 - Dividing an estate never overflows or panics.
 - The functions that decide whether someone is favored, and whether a pair passes the garment test,
   agree with those definitions.
+- No rule favors anyone when the estate is empty, or pays every claim in full.
 - Adding a case to the list of saved ones, or removing one, leaves the others as they were.
 - The heading never names a case whose names or claims differ from those on the page.
 - The functions that set the heading take the case that's opened, keep it while the claimants stay

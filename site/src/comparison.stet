@@ -38,8 +38,14 @@ pub view Comparison(dispute: Dispute) {
     <hgroup>
       <h2>"Whom does each rule favor?"</h2>
       <p>
-        "The estate could pay everyone " <Exact number={@coverage}/>
-        " of their claim, which is the notch on each bar. A rule favors whoever it pays more than that."
+        if dispute.estate == 0 {
+          "There is nothing to divide, so no rule favors anyone."
+        } else if dispute.estate == dispute.total() {
+          "The estate pays every claim in full, so no rule favors anyone."
+        } else {
+          "The estate could pay everyone " <Exact number={@coverage}/>
+          " of their claim, which is the notch on each bar. A rule favors whoever it pays more than that."
+        }
       </p>
     </hgroup>
     <div class="sheet">

@@ -12,6 +12,9 @@ pub fn is_favored(division: Division, who: Size) -> Bool {
     == (division.parts[who] * division.amounts.sum()
       > division.amounts[who] * division.estate * division.denominator)
 
+  // The page says that an empty estate or a full one favors nobody.
+  claim if division.estate == 0 or division.estate == division.amounts.sum() { not result }
+
   share = i128(division.amounts[who]) * division.estate * division.denominator
   i128(division.parts[who]) * total_claimed(division) > share
 }
