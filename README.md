@@ -15,14 +15,16 @@ It's written in Stet, whose pages are experimental. It has been tried only in Ch
     stet test           # runs the tests, some of them in Chromium
     stet release        # writes the site to site/dist
 
-## Questions for the owner
+## What the owner has settled
 
-- **What does "favors" mean?** Here a rule favors whoever it pays more than their proportional
-  share, so proportional shares favor nobody. The table also gives each claimant's best rule.
-- **Should the page be in Hebrew?** It's in English, and quotes the Mishnah in Hebrew. Names and
-  titles may be in either.
-- **Will a teacher check the sources?** The quotations, translations and attributions were written
-  without the books at hand.
+- **A rule "favors"** whoever it pays more than their proportional share, so proportional shares
+  favor nobody. The table also gives each claimant's best rule.
+- **The page is in English** for now, and quotes the Mishnah in Hebrew. Names and titles may be in
+  either.
+- **The limits stand.** There are 2 to 8 claimants. A claim is a whole number from 1 to 1,000,000,
+  and the estate is whole and no more than all the claims.
+- **The quotations stay.** They, their translations and their attributions haven't been checked
+  against printed editions.
 
 ## The heading above the claims
 
@@ -73,9 +75,8 @@ These are only tested:
 
 ## Other things that you'd notice
 
-- There are 2 to 8 claimants. A claim is a whole number from 1 to 1,000,000, and the estate is whole.
-- The estate is never more than all the claims. A larger one that's typed becomes their total, and
-  if the claims fall below it, it comes down with them and the page says so.
+- An estate that's typed larger than all the claims becomes their total. If the claims fall below
+  the estate, it comes down with them and the page says so.
 - A typed number takes effect at Enter, or on leaving its field.
 - Pouring stops when you change a figure or open a case.
 - The address holds the case, so a reload keeps it. A damaged link gives the opening case and a notice.
