@@ -55,9 +55,9 @@ These are proved, for every dispute that the page can hold:
   agree with those definitions.
 - No rule favors anyone when the estate is empty, or pays every claim in full.
 - Adding a case to the list of saved ones, or removing one, leaves the others as they were.
-- The heading never names a case whose names or claims differ from those on the page.
-- The functions that set the heading take the case that's opened, keep it while the claimants stay
-  the same and it isn't deleted, and otherwise choose in the order given above.
+- The case that's held for the heading never differs in names or claims from the dispute on the page.
+- The functions that set the heading keep a case that was opened or saved until its claimants change
+  or it's deleted. They keep any heading when only the estate moves, and choose in the order above.
 
 The first two are claims on `Division` in division.stet, and the next four are in laws.stet. The
 last two are in heading.stet.
@@ -69,8 +69,8 @@ These are only tested:
   the bars, the chart, the garment's steps and each claimant's best rule. Drawings use floats.
 - Editing, pouring, Undo, links and the browser's storage, including two tabs at once, full storage
   and damaged data.
-- That each control tells those functions what happened, so that the heading names the case you last
-  opened or saved. Generated sessions compare the page with a plain model of the heading's rules.
+- Each control calls the right one of the heading's functions, and the page draws the case that they
+  hold. Generated sessions compare what it shows with a plain model of the heading's rules.
 - The layout fits a phone, a tablet and a desk.
 
 ## Other things that you'd notice
