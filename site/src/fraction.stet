@@ -3,13 +3,24 @@
 // A fraction that isn't negative. It's kept in lowest terms, so `==` compares two by value.
 pub type Fraction { pub readonly numerator: Int, pub readonly denominator: Int }
   claim @numerator >= 0 and @denominator > 0
+  claim @numerator.gcd(@denominator) == 1
 
 pub fn Fraction.new(numerator: Int, denominator: Int) -> Fraction {
   require numerator >= 0 and denominator > 0
   claim result.numerator * denominator == numerator * result.denominator
 
   common = numerator.gcd(denominator)
+  proof reducing_leaves_no_factor(numerator, denominator)
   Fraction { numerator: numerator / common, denominator: denominator / common }
+}
+
+// Two fractions are `==` just when they have the same value.
+pub proof fn equal_by_value(one: Fraction, other: Fraction) {
+  claim (one == other) == (one.numerator * other.denominator == other.numerator * one.denominator)
+
+  if one.numerator * other.denominator == other.numerator * one.denominator {
+    lowest_terms_are_unique(one.numerator, one.denominator, other.numerator, other.denominator)
+  }
 }
 
 pub fn Fraction.is_more_than(self, other: Fraction) -> Bool {
@@ -35,4 +46,57 @@ pub fn Fraction.text(self) -> Text {
   if over == 0 { return wholes.with_commas() }
   rest = "{over.with_commas()}/{under.with_commas()}"
   if wholes == 0 { rest } else { "{wholes.with_commas()} {rest}" }
+}
+
+// The lemmas below are steps toward the claims about lowest terms.
+
+// Had the two quotients a factor in common, `common` wouldn't have been the greatest divisor.
+proof fn reducing_leaves_no_factor(over: Int, under: Int) {
+  require 0 <= over <= Int.max_value() and 0 < under <= Int.max_value()
+
+  spec common = over.gcd(under)
+  claim (over / common).gcd(under / common) == 1
+
+  spec factor = (over / common).gcd(under / common)
+  spec greater = common * factor
+  prove over == greater * (over / common / factor)
+  prove under == greater * (under / common / factor)
+  multiple_divides(greater, over / common / factor)
+  multiple_divides(greater, under / common / factor)
+  prove 0 < greater <= under
+  prove common % greater == 0
+}
+
+proof fn multiple_divides(factor: Int, times: Int) {
+  require factor > 0 and times >= 0
+  claim factor * times % factor == 0
+}
+
+// Euclid's algorithm takes the same steps on two fractions of one value, and ends at 0/1 for both.
+proof fn lowest_terms_are_unique(over: Int, under: Int, other_over: Int, other_under: Int) {
+  require is_in_lowest_terms(over, under) and is_in_lowest_terms(other_over, other_under)
+  require over * other_under == other_over * under
+  claim over == other_over and under == other_under
+  decreases over + 2 * under
+
+  if over >= under {
+    taking_one_leaves_no_factor(over, under)
+    taking_one_leaves_no_factor(other_over, other_under)
+    lowest_terms_are_unique(over - under, under, other_over - other_under, other_under)
+  } else if over > 0 {
+    lowest_terms_are_unique(under, over, other_under, other_over)
+  }
+}
+
+spec fn is_in_lowest_terms(over: Int, under: Int) -> Bool {
+  0 <= over <= Int.max_value() and 0 < under <= Int.max_value() and over.gcd(under) == 1
+}
+
+proof fn taking_one_leaves_no_factor(over: Int, under: Int) {
+  require is_in_lowest_terms(over, under) and over >= under
+  claim is_in_lowest_terms(over - under, under)
+
+  spec factor = (over - under).gcd(under)
+  prove over == factor * ((over - under) / factor + under / factor)
+  multiple_divides(factor, (over - under) / factor + under / factor)
 }
