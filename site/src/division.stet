@@ -1,5 +1,5 @@
 // Divides an estate by a rule.
-import ./amounts { Amount, Estate, is_contested, largest_of }
+import ./amounts { Amount, Estate, is_contested, largest_of, max_amount, max_claimants }
 import ./fraction { Fraction }
 import ./vessels { Rule, find_level, held_at }
 
@@ -10,7 +10,9 @@ pub type Division {
   pub readonly parts: List<Int>,
   pub readonly denominator: Int,
 }
-  claim is_contested(@amounts, @estate) and @parts.size == @amounts.size and @denominator > 0
+  claim is_contested(@amounts, @estate) and @parts.size == @amounts.size
+  // It's small enough that nothing which is worked out from the awards overflows.
+  claim 0 < @denominator <= 4 * max_claimants * max_amount
   // The awards add up to the estate.
   claim @parts.sum() == @estate * @denominator
   // Nobody gets more than their claim, or has to pay.
@@ -30,13 +32,19 @@ pub fn divide(rule: Rule, amounts: [Amount], estate: Estate) -> Division {
 
 pub fn Division.award(self, who: Size) -> Fraction {
   require who < @parts.size
-  claim result.numerator * @denominator == @parts[who] * result.denominator
+  claim result.is_ratio(@parts[who], @denominator)
+  claim never panics
 
   Fraction(@parts[who], @denominator)
 }
 
+// What the award leaves unpaid of the claim.
 pub fn Division.loss(self, who: Size) -> Fraction {
   require who < @parts.size
+
+  spec award = @award(who)
+  claim result.is_ratio(@amounts[who] * award.denominator - award.numerator, award.denominator)
+  claim never panics
 
   Fraction(@amounts[who] * @denominator - @parts[who], @denominator)
 }
@@ -44,17 +52,28 @@ pub fn Division.loss(self, who: Size) -> Fraction {
 // The award as a part of the claim, from 0 to 1.
 pub fn Division.part_paid(self, who: Size) -> Fraction {
   require who < @parts.size
+  claim @award(who).is_ratio(result.numerator * @amounts[who], result.denominator)
+  claim result.numerator <= result.denominator
+  claim never panics
 
   Fraction(@parts[who], @amounts[who] * @denominator)
 }
 
+// The award as a part of the estate, from 0 to 1.
 pub fn Division.part_of_estate(self, who: Size) -> Fraction {
   require who < @parts.size and @estate > 0
+  claim @award(who).is_ratio(result.numerator * @estate, result.denominator)
+  claim result.numerator <= result.denominator
+  claim never panics
 
   Fraction(@parts[who], @estate * @denominator)
 }
 
 // The first of those who have the largest claim.
 pub fn Division.largest_claimant(self) -> Size {
+  claim result < @amounts.size and every amount in @amounts { amount <= @amounts[result] }
+  claim every who in 0..result { @amounts[who] < @amounts[result] }
+  claim never panics
+
   @amounts.find(largest_of(@amounts)) else panic("the largest claim is one of the claims")
 }

@@ -78,3 +78,11 @@ test "the vessels agree with the textbook" (rule: Rule, amounts: Claims, seed: u
     expect division.award(who) == textbook_award(rule, amounts.map(it => Int(it)), estate, who)
   }
 }
+
+test "a loss and the two parts are measured against the claim and the estate" {
+  division = divide(:talmud, [7, 1, 7, 4], 9)
+  expect division.largest_claimant() == 0
+  expect division.loss(0) == Fraction(15, 4) and division.loss(1) == Fraction(1, 2)
+  expect division.part_paid(0) == Fraction(13, 28) and division.part_paid(1) == Fraction(1, 2)
+  expect division.part_of_estate(0) == Fraction(13, 36)
+}

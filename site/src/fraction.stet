@@ -5,9 +5,15 @@ pub type Fraction { pub readonly numerator: Int, pub readonly denominator: Int }
   claim @numerator >= 0 and @denominator > 0
   claim @numerator.gcd(@denominator) == 1
 
+// Whether it has the value `over / under`, which needn't be in lowest terms.
+pub spec fn Fraction.is_ratio(self, over: Int, under: Int) -> Bool {
+  under > 0 and @numerator * under == over * @denominator
+}
+
 pub fn Fraction.new(numerator: Int, denominator: Int) -> Fraction {
   require numerator >= 0 and denominator > 0
-  claim result.numerator * denominator == numerator * result.denominator
+  claim result.is_ratio(numerator, denominator)
+  claim never panics
 
   common = numerator.gcd(denominator)
   proof reducing_leaves_no_factor(numerator, denominator)
