@@ -104,6 +104,45 @@ pub proof fn a_larger_claim_never_gets_less(
   claim if amounts[one] <= amounts[other] { division.parts[one] <= division.parts[other] }
 }
 
+// The sentence under each set of vessels takes its figure from the largest claim, and says it of
+// everyone, as in "Everyone gets 75, or half their claim if that is less."
+pub proof fn the_largest_claim_speaks_for_all(
+  rule: Rule,
+  amounts: [Amount],
+  estate: Estate,
+  who: Size,
+) {
+  require is_contested(amounts, estate) and who < amounts.size
+
+  spec division = divide(rule, amounts, estate)
+  spec gauge = division.largest_claimant()
+  spec claimed = amounts[who] * division.denominator
+  spec award = division.parts[who]
+  spec largest_award = division.parts[gauge]
+  spec largest_loss = amounts[gauge] * division.denominator - largest_award
+  claim if rule is :proportional { award * amounts[gauge] == largest_award * amounts[who] }
+  claim if rule is :equal_awards { award == min(largest_award, claimed) }
+  claim if rule is :equal_losses { claimed - award == min(largest_loss, claimed) }
+  claim if rule is :talmud and 2 * estate <= amounts.sum() {
+    2 * award == min(2 * largest_award, claimed)
+  }
+  claim if rule is :talmud and 2 * estate >= amounts.sum() {
+    2 * (claimed - award) == min(2 * largest_loss, claimed)
+  }
+
+  spec largest = largest_of(amounts)
+  spec level = find_level(rule, amounts, estate)
+  prove amounts[gauge] == largest
+  if rule is :equal_losses {
+    hanging_vessel(amounts[who], largest, level)
+    hanging_vessel(largest, largest, level)
+  } else if rule is :talmud {
+    halved_vessel(amounts[who], largest, level)
+    halved_vessel(largest, largest, level)
+    half_the_claims_fill_the_lower_halves(amounts, estate)
+  }
+}
+
 // The lemmas below are steps toward those laws.
 
 // How far the water is from the floor, and from the ceiling, with `level.span` steps to a mark.
@@ -125,6 +164,24 @@ proof fn halved_vessel(amount: Amount, largest: Amount, level: Level) {
     == min(half, depth(level)) + max(half - headroom(largest, level), 0)
   claim depth(level) >= 0 and headroom(largest, level) >= 0
   claim 2 * half <= depth(level) + headroom(largest, level)
+}
+
+proof fn half_the_claims_fill_the_lower_halves(amounts: [Amount], estate: Estate) {
+  require is_contested(amounts, estate)
+
+  spec largest = largest_of(amounts)
+  spec level = find_level(:talmud, amounts, estate)
+  claim if 2 * estate <= amounts.sum() { depth(level) <= largest * level.span }
+  claim if 2 * estate >= amounts.sum() { depth(level) >= largest * level.span }
+
+  prove volume(:talmud, amounts, largest, largest) == amounts.sum()
+  if level.mark > largest {
+    vessels.volume_rises(:talmud, amounts, largest)
+    volume_never_falls(:talmud, amounts, largest, largest + 1, level.mark)
+  } else if level.mark + 1 < largest {
+    vessels.volume_rises(:talmud, amounts, largest - 1)
+    volume_never_falls(:talmud, amounts, largest, level.mark + 1, largest - 1)
+  }
 }
 
 // Any two halved vessels that share a water level split their water as a garment.
