@@ -35,6 +35,46 @@ pub fn Fraction.is_more_than(self, other: Fraction) -> Bool {
   i128(@numerator) * other.denominator > i128(other.numerator) * @denominator
 }
 
+// Putting two ratios in lowest terms doesn't change which is the larger.
+pub proof fn compare_as_ratios(
+  one: Fraction,
+  over: Int,
+  under: Int,
+  other: Fraction,
+  other_over: Int,
+  other_under: Int,
+) {
+  require one.is_ratio(over, under) and other.is_ratio(other_over, other_under)
+  claim one.is_more_than(other) == (over * other_under > other_over * under)
+
+  prove (one.numerator * other.denominator - other.numerator * one.denominator) * (under * other_under)
+    == (over * other_under - other_over * under) * (one.denominator * other.denominator)
+}
+
+pub proof fn one_is_the_greatest(fractions: [Fraction]) {
+  require not fractions.is_empty()
+  claim any greatest in fractions { every other in fractions { not other.is_more_than(greatest) } }
+
+  if fractions.size > 1 {
+    spec rest = fractions[1..]
+    one_is_the_greatest(rest)
+    if rest.first_where(it => rest.all(other => not other.is_more_than(it))) is some(greatest) {
+      if fractions[0].is_more_than(greatest) {
+        prove every other in rest { not other.is_more_than(fractions[0]) } by {
+          order_is_transitive(other, fractions[0], greatest)
+        }
+        prove every other in fractions { not other.is_more_than(fractions[0]) }
+      } else {
+        prove every other in fractions { not other.is_more_than(greatest) }
+      }
+    }
+  }
+}
+
+proof fn order_is_transitive(high: Fraction, middle: Fraction, low: Fraction) {
+  claim if high.is_more_than(middle) and middle.is_more_than(low) { high.is_more_than(low) }
+}
+
 pub fn Fraction.to_float(self) -> F64 { F64(@numerator) / F64(@denominator) }
 
 // A fraction as people write it: so many wholes, and what's left over.

@@ -1,15 +1,17 @@
 // What each rule promises, for every set of claims and every estate. Nothing here runs.
 import ./amounts { Amount, Estate, is_contested, largest_of, max_claimants }
 import ./division { divide }
+import ./favor { is_favored }
 import ./garment { doubled_share, keeps_garment_rule }
 import ./vessels { Level, Mark, Rule, find_level, held, held_at, volume }
 
-// Everyone is paid the same part of their claim.
+// Everyone is paid the same part of their claim, so nobody is favored.
 pub proof fn proportional_shares_are_even(amounts: [Amount], estate: Estate, who: Size) {
   require is_contested(amounts, estate) and who < amounts.size
 
   spec division = divide(:proportional, amounts, estate)
   claim division.parts[who] * amounts.sum() == amounts[who] * estate * division.denominator
+  claim not is_favored(division, who)
 
   spec level = find_level(:proportional, amounts, estate)
   prove volume(:proportional, amounts, largest_of(amounts), 0) == 0
