@@ -35,7 +35,7 @@ pub fn Fraction.is_more_than(self, other: Fraction) -> Bool {
   i128(@numerator) * other.denominator > i128(other.numerator) * @denominator
 }
 
-// Putting two ratios in lowest terms doesn't change which is the larger.
+// Putting two ratios in lowest terms doesn't change how they compare.
 pub proof fn compare_as_ratios(
   one: Fraction,
   over: Int,
@@ -46,9 +46,11 @@ pub proof fn compare_as_ratios(
 ) {
   require one.is_ratio(over, under) and other.is_ratio(other_over, other_under)
   claim one.is_more_than(other) == (over * other_under > other_over * under)
+  claim (one == other) == (over * other_under == other_over * under)
 
   prove (one.numerator * other.denominator - other.numerator * one.denominator) * (under * other_under)
     == (over * other_under - other_over * under) * (one.denominator * other.denominator)
+  equal_by_value(one, other)
 }
 
 pub proof fn one_is_the_greatest(fractions: [Fraction]) {

@@ -17,3 +17,8 @@ test "under the Talmud's rule, the shares shown are the awards" (a: u8, b: u8, c
     expect garment.second.share == division.award(pair.other)
   }
 }
+
+test "pairs come in the order of their letters" {
+  expect pairs_among(4).map(pair => "{pair.one}{pair.other}")
+    == ["01", "02", "03", "12", "13", "23"]
+}
