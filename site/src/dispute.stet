@@ -17,6 +17,10 @@ pub Dispute is Json
 
 // Returns none if there are too few or too many claimants, or the estate is more than they claim.
 pub fn Dispute.of(take claimants: List<Claimant>, estate: Estate) -> Dispute? {
+  claim (result is not none)
+    == (2 <= claimants.size <= 8 and estate <= claimants.sum(claimant => Int(claimant.amount)))
+  claim if result is some(dispute) { dispute.claimants == claimants and dispute.estate == estate }
+
   if claimants.size < 2 or claimants.size > max_claimants { return none }
   if estate > total_of(claimants) { return none }
   Dispute { claimants, estate }
@@ -28,9 +32,18 @@ fn total_of(claimants: [Claimant]) -> Estate {
   claimants.sum(claimant => Int(claimant.amount))
 }
 
-pub fn Dispute.total(self) -> Estate { total_of(@claimants) }
+pub fn Dispute.total(self) -> Estate {
+  claim result == @amounts().sum()
 
-pub fn Dispute.amounts(self) -> List<Amount> { @claimants.map(claimant => claimant.amount) }
+  total_of(@claimants)
+}
+
+pub fn Dispute.amounts(self) -> List<Amount> {
+  claim result.size == @claimants.size
+  claim every who, claimant in @claimants { result[who] == claimant.amount }
+
+  @claimants.map(claimant => claimant.amount)
+}
 
 pub fn Dispute.divided_by(self, rule: Rule) -> Division {
   claim result == divide(rule, @claimants.map(claimant => claimant.amount), @estate)
@@ -61,6 +74,7 @@ pub fn Dispute.set_estate(edit self, wanted: Int) {
 pub fn Dispute.rename(edit self, who: Size, name: Str) {
   require who < @claimants.size
   claim @claimants[who].name == name
+  claim every other, claimant in old @claimants { other == who or @claimants[other] == claimant }
   claim @amounts() == old @amounts() and @estate == old @estate
 
   @claimants[who].name = name
@@ -71,6 +85,7 @@ pub fn Dispute.rename(edit self, who: Size, name: Str) {
 pub fn Dispute.set_amount(edit self, who: Size, amount: Amount) {
   require who < @claimants.size
   claim @amounts() == (old @amounts()).with_item_at(who, amount)
+  claim every other, claimant in old @claimants { @claimants[other].name == claimant.name }
   claim @estate == min(old @estate, @total())
 
   @claimants[who].amount = amount
