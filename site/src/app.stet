@@ -1,6 +1,7 @@
 import widgets/toasts
 import ./case_strip { CaseStrip }
 import ./casebook { Casebook }
+import ./cases
 import ./claims_editor { ClaimsEditor }
 import ./close_up { CloseUp }
 import ./comparison { Comparison }
@@ -8,6 +9,20 @@ import ./estate_bar { EstateBar }
 import ./sources { Sources }
 import ./study
 import ./vessel_cards { VesselCards }
+
+// Only saving, deleting and Undo change the saved cases, or anything else in the browser's storage.
+claim never uses Storage.set except [cases.shelve, cases.unshelve]
+claim never uses cases.shelve except [cases.save, cases.undo_delete]
+claim never uses cases.unshelve except [cases.delete]
+
+// Only the form saves a case, and only the list of saved cases deletes one.
+claim never uses cases.save except [case_strip.SaveDialog]
+claim never uses cases.delete except [casebook.SavedCases]
+
+// A case is put back only if it's the one that was deleted, and the student pressed Undo.
+claim before cases.undo_delete(case, _) {
+  cases.unshelve(case) called and toasts.show_with_button(button: "Undo") returned true
+}
 
 view Page() {
   <main>

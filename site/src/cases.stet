@@ -24,7 +24,7 @@ pub action open(case: Case) {
 
 // Returns false if the browser wouldn't keep it, in which case the slot has told the student so.
 pub fn save(case: SavedCase) -> Bool {
-  @stored.change(it => it.add(case))
+  shelve(case)
   if @stored.has_failed { return false }
   study.open(:saved(case))
   toasts.show("Saved under “Your cases”.")
@@ -35,12 +35,29 @@ pub action delete(case: SavedCase) {
   overlap if running
 
   was_named = study.named_case == Case.saved(case)
-  @stored.change(it => it.remove(case))
+  unshelve(case)
   study.follow_saved_cases()
   if await toasts.show_with_button("Deleted “{case.title}”.", "Undo") {
-    @stored.change(it => it.add(case))
-
-    // The heading that took this case's place was guessed without it.
-    if was_named { study.guess_case_again() } else { study.follow_saved_cases() }
+    undo_delete(case, was_named)
   }
+}
+
+fn undo_delete(case: SavedCase, was_named: Bool) {
+  shelve(case)
+
+  // The heading that took this case's place was guessed without it.
+  if was_named { study.guess_case_again() } else { study.follow_saved_cases() }
+}
+
+// These two are the page's only ways to write to storage, as app.stet claims.
+fn shelve(case: SavedCase) {
+  claim never uses Shelf.remove
+
+  @stored.change(it => it.add(case))
+}
+
+fn unshelve(case: SavedCase) {
+  claim never uses Shelf.add
+
+  @stored.change(it => it.remove(case))
 }
