@@ -1,5 +1,7 @@
+import json
 import test_tabs { css, open_tab, wait }
-import ./helpers { awards_shown, enter }
+import ./amounts { Amount }
+import ./helpers { awards_shown, dispute_of, enter }
 
 with test_tabs
 
@@ -51,4 +53,34 @@ test "pouring gives way to whatever the student does" {
   estate = tab.value("Estate")
   wait(1s)
   expect tab.value("Estate") == estate and tab.is_visible("Pour")
+}
+
+test "a pour of any size only rises, goes on through a renaming, and ends full" {
+  amounts: List<Amount> = each([1, 2], [1_000_000, 999_983])
+  tab = open_tab("/?case={json.encode(dispute_of(amounts, 1))}")
+  tab.set_frame_rate(10)
+  tab.click("Pour")
+  var earlier = 1
+  for second in 0..13 {
+    if second == 3 { tab.type("Name of A", "Leah") }
+    wait(1s)
+    estate = tab.value("Estate").to_int() else -1
+    expect estate >= earlier
+    expect [tab.value("Claim of A"), tab.value("Claim of B")] == amounts.map(it => "{it}")
+    earlier = estate
+  }
+
+  expect earlier == amounts.sum() and tab.is_visible("Pour") and tab.value("Name of A") == "Leah"
+}
+
+test "a pour doesn't jump ahead when its tab is shown again" {
+  tab = open_tab("/")
+  tab.set_frame_rate(10)
+  tab.click("Pour")
+  wait(1s)
+  tab.hide()
+  wait(1m)
+  tab.show()
+  wait(1s)
+  expect 285 <= (tab.value("Estate").to_int() else 0) <= 305
 }

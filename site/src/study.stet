@@ -69,14 +69,32 @@ fn tell_if_lowered(earlier_estate: Int) {
 
 // Pours from where the estate is now, or from empty if it's full.
 pub fn start_pouring() {
+  claim @is_pouring and @current.claimants == old @current.claimants
+  claim @named_case == old @named_case
+  claim @current.estate == if old @current.estate == @current.total() { 0 } else { old @current.estate }
+
   if @current.estate == @current.total() { change(it => it.set_estate(0)) }
   @is_pouring = true
 }
 
 pub fn stop_pouring() { @is_pouring = false }
 
+// One frame of pouring. It never changes a claim or the heading, and never lowers the estate.
+fn pour_to(level: Int) {
+  claim @current.claimants == old @current.claimants and @named_case == old @named_case
+  claim @current.estate >= old @current.estate
+  claim if old @current.estate <= level <= @current.total() { @current.estate == level }
+
+  if level > @current.estate { change(it => it.set_estate(level)) }
+}
+
 task pour {
   run while @is_pouring
+
+  // It changes the dispute only by `pour_to`, since any other way calls one of these three.
+  claim never uses Headed.revise except [pour_to]
+  claim never uses Headed.opened
+  claim Headed.guessed never called
 
   total = @current.total()
   var poured = F64(@current.estate)
@@ -87,7 +105,7 @@ task pour {
     // A hidden tab gets no frames, and shouldn't jump ahead when it's shown again.
     poured += F64(total) * min(now - last_frame, 100.0) / pouring_ms
     last_frame = now
-    change(it => it.set_estate(poured.to_int_clamped(0, total)))
+    pour_to(poured.to_int_clamped(0, total))
   }
 
   stop_pouring()
