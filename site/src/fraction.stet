@@ -48,14 +48,18 @@ pub proof fn compare_as_ratios(
   claim one.is_more_than(other) == (over * other_under > other_over * under)
   claim (one == other) == (over * other_under == other_over * under)
 
-  prove (one.numerator * other.denominator - other.numerator * one.denominator) * (under * other_under)
+  prove (one.numerator * other.denominator - other.numerator * one.denominator)
+      * (under * other_under)
     == (over * other_under - other_over * under) * (one.denominator * other.denominator)
+
   equal_by_value(one, other)
 }
 
 pub proof fn one_is_the_greatest(fractions: [Fraction]) {
   require not fractions.is_empty()
-  claim any greatest in fractions { every other in fractions { not other.is_more_than(greatest) } }
+  claim any greatest in fractions {
+    every other in fractions { not other.is_more_than(greatest) }
+  }
 
   if fractions.size > 1 {
     spec rest = fractions[1..]
@@ -65,6 +69,7 @@ pub proof fn one_is_the_greatest(fractions: [Fraction]) {
         prove every other in rest { not other.is_more_than(fractions[0]) } by {
           order_is_transitive(other, fractions[0], greatest)
         }
+
         prove every other in fractions { not other.is_more_than(fractions[0]) }
       } else {
         prove every other in fractions { not other.is_more_than(greatest) }

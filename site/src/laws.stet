@@ -128,6 +128,7 @@ pub proof fn the_largest_claim_speaks_for_all(
   claim if rule is :talmud and 2 * estate <= amounts.sum() {
     2 * award == min(2 * largest_award, claimed)
   }
+
   claim if rule is :talmud and 2 * estate >= amounts.sum() {
     2 * (claimed - award) == min(2 * largest_loss, claimed)
   }

@@ -1,7 +1,7 @@
 // The dispute that's being studied, the case that heads it, and the ways to change them.
 import widgets/toasts
 import ./address
-import ./amounts { Amount }
+import ./amounts { Amount, max_claimants }
 import ./cases
 import ./classics
 import ./dispute { Dispute }
@@ -16,17 +16,33 @@ pub live named_case = @headed.case
 pub var is_pouring = false
 
 pub fn open(case: Case) {
+  claim @headed == Headed.opened(case)
+  claim not @is_pouring
+
   stop_pouring()
   @headed = Headed.opened(case)
 }
 
 pub fn restore(dispute: Dispute) {
+  claim @headed.dispute == dispute
+  claim not @is_pouring
+
   stop_pouring()
   @headed.revise(dispute, cases.saved)
 }
 
-pub fn follow_saved_cases() { @headed.follow(cases.saved) }
-pub fn guess_case_again() { @headed.guess_again(cases.saved) }
+// A change to the saved cases, in this tab or another, never touches the names or the figures.
+pub fn follow_saved_cases() {
+  claim @headed.dispute == old @headed.dispute
+
+  @headed.follow(cases.saved)
+}
+
+pub fn guess_case_again() {
+  claim @headed.dispute == old @headed.dispute
+
+  @headed.guess_again(cases.saved)
+}
 
 fn change(make_change: fn(edit Dispute)) {
   var dispute = copy @current
@@ -34,31 +50,70 @@ fn change(make_change: fn(edit Dispute)) {
   @headed.revise(dispute, cases.saved)
 }
 
+spec fn differs_only_in_estate(before: Headed, after: Headed) -> Bool {
+  after.dispute.claimants == before.dispute.claimants and after.case == before.case
+}
+
 pub fn set_estate(estate: Int) {
+  claim @headed.dispute.estate == min(max(estate, 0), @headed.dispute.total())
+  claim differs_only_in_estate(old @headed, @headed)
+  claim not @is_pouring
+
   stop_pouring()
   change(it => it.set_estate(estate))
 }
 
-pub fn rename(who: Size, name: Str) { change(it => it.rename(who, name)) }
+pub fn rename(who: Size, name: Str) {
+  claim @headed.dispute.claimants[who].name == name
+  claim @headed.dispute.amounts() == old @headed.dispute.amounts()
+  claim @headed.dispute.estate == old @headed.dispute.estate
+
+  change(it => it.rename(who, name))
+}
 
 pub fn set_amount(who: Size, amount: Amount) {
-  stop_pouring()
   estate = @current.estate
-  change(it => it.set_amount(who, amount))
+  change_amount(who, amount)
   tell_if_lowered(estate)
 }
 
+// This and `drop_claimant` leave the toast to their callers, since a proof can't see past one.
+fn change_amount(who: Size, amount: Amount) {
+  spec before = old @headed.dispute
+  claim @headed.dispute.amounts() == before.amounts().with_item_at(who, amount)
+  claim @headed.dispute.estate == min(before.estate, @headed.dispute.total())
+  claim not @is_pouring
+
+  stop_pouring()
+  change(it => it.set_amount(who, amount))
+}
+
 pub fn add_claimant() {
+  spec before = old @headed.dispute
+  claim before.claimants.is_prefix_of(@headed.dispute.claimants)
+  claim @headed.dispute.claimants.size == min(before.claimants.size + 1, max_claimants)
+  claim @headed.dispute.estate == before.estate
+  claim not @is_pouring
+
   stop_pouring()
   if @current.can_add() { change(it => it.add()) }
 }
 
 pub fn remove_claimant(who: Size) {
   if not @current.can_remove() or who >= @current.claimants.size { return }
-  stop_pouring()
   estate = @current.estate
-  change(it => it.remove(who))
+  drop_claimant(who)
   tell_if_lowered(estate)
+}
+
+fn drop_claimant(who: Size) {
+  spec before = old @headed.dispute
+  claim @headed.dispute.claimants == before.claimants.without(who)
+  claim @headed.dispute.estate == min(before.estate, @headed.dispute.total())
+  claim not @is_pouring
+
+  stop_pouring()
+  change(it => it.remove(who))
 }
 
 fn tell_if_lowered(earlier_estate: Int) {
@@ -69,9 +124,10 @@ fn tell_if_lowered(earlier_estate: Int) {
 
 // Pours from where the estate is now, or from empty if it's full.
 pub fn start_pouring() {
-  claim @is_pouring and @current.claimants == old @current.claimants
-  claim @named_case == old @named_case
-  claim @current.estate == if old @current.estate == @current.total() { 0 } else { old @current.estate }
+  spec before = old @headed.dispute
+  claim @headed.dispute.estate == if before.estate == before.total() { 0 } else { before.estate }
+  claim differs_only_in_estate(old @headed, @headed)
+  claim @is_pouring
 
   if @current.estate == @current.total() { change(it => it.set_estate(0)) }
   @is_pouring = true
@@ -81,9 +137,10 @@ pub fn stop_pouring() { @is_pouring = false }
 
 // One frame of pouring. It never changes a claim or the heading, and never lowers the estate.
 fn pour_to(level: Int) {
-  claim @current.claimants == old @current.claimants and @named_case == old @named_case
-  claim @current.estate >= old @current.estate
-  claim if old @current.estate <= level <= @current.total() { @current.estate == level }
+  spec before = old @headed.dispute
+  claim differs_only_in_estate(old @headed, @headed)
+  claim @headed.dispute.estate >= before.estate
+  claim if before.estate <= level <= before.total() { @headed.dispute.estate == level }
 
   if level > @current.estate { change(it => it.set_estate(level)) }
 }
