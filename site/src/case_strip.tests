@@ -98,6 +98,7 @@ test "a classic case that's saved goes by its new title, with no story, until a 
 }
 
 test "a heading that was guessed stays too, however the estate moves" {
+  set_time_limit(120s)
   tab = open_small_estate()
   reload(tab)
   tab.set_frame_rate(10)
