@@ -22,13 +22,29 @@ pub action open(case: Case) {
   }
 }
 
-// Returns false if the browser wouldn't keep it, in which case the slot has told the student so.
+// Returns false if the browser wouldn't keep it, in which case the student has been told so.
 pub fn save(case: SavedCase) -> Bool {
+  was_listed = @saved.has(case)
   shelve(case)
-  if @stored.has_failed { return false }
+  if @stored.has_failed {
+    if not was_listed { withdraw(case) }
+    return false
+  }
+
   study.open(:saved(case))
   toasts.show("Saved under “Your cases”.")
   true
+}
+
+// The slot goes on listing a case that it couldn't write, which a reload would then lose. Taking
+// the case out may also clear the slot's own notice.
+fn withdraw(case: SavedCase) {
+  unshelve(case)
+  toasts.show(
+    "This browser wouldn’t keep “{case.title}”, so it isn’t saved.",
+    kind: :warning,
+    duration: 10s,
+  )
 }
 
 pub action delete(case: SavedCase) {

@@ -73,10 +73,64 @@ test "a case that the browser won't keep isn't called saved, and can be tried ag
   expect titles(tab) == ["One"]
 }
 
+test "a case that the browser won't keep isn't listed, and isn't saved along with the next" {
+  tab = open_tab("/")
+  save_as(tab, "One")
+  tab.set_storage_full(true)
+  enter(tab, "Claim of A", "150")
+  save_as(tab, "Refused")
+  tab.click("Cancel")
+  expect tab.is_visible("This browser wouldn’t keep “Refused”, so it isn’t saved.")
+  expect titles(tab) == ["One"]
+  enter(tab, "Claim of A", "160")
+  enter(tab, "Claim of A", "150")
+  expect tab.texts(css(".case-strip strong")) == ["A case of your own."]
+  tab.set_storage_full(false)
+  save_as(tab, "Two")
+  tab.reload()
+  expect titles(tab) == ["Two", "One"]
+}
+
 test "damaged storage isn't passed off as an empty shelf" {
   tab = open_tab("/")
   tab.store(:local, "saved-cases", "[broken")
   expect tab.is_visible("The cases that were saved in this browser can’t be read.")
   save_as(tab, "Afresh")
   expect titles(tab) == ["Afresh"]
+}
+
+test "a refused save costs nothing that was there, even text that can't be read" {
+  tab = open_tab("/")
+  tab.store(:local, "saved-cases", "[broken, and longer than an empty shelf")
+  tab.set_storage_full(true)
+  save_as(tab, "Refused")
+  expect titles(tab).is_empty()
+  expect tab.stored(:local, "saved-cases") == "[broken, and longer than an empty shelf"
+}
+
+test "a case that Undo can't write stays listed with a notice, until a save gets through" {
+  tab = open_tab("/")
+  save_as(tab, "One")
+  tab.click("Delete One")
+  tab.set_storage_full(true)
+  tab.click("Undo")
+  expect tab.is_visible("Your changes couldn't be saved on this device.")
+  save_as(tab, "One")
+  expect titles(tab) == ["One"]
+  tab.set_storage_full(false)
+  tab.click("Save")
+  tab.reload()
+  expect titles(tab) == ["One"]
+}
+
+test "a tab whose save was refused still hears of another tab's, and can save beside it" {
+  (tab, other) = (open_tab("/"), open_tab("/"))
+  save_as(tab, "One")
+  tab.set_storage_full(true)
+  save_as(tab, "Mine")
+  tab.set_storage_full(false)
+  save_as(other, "Theirs")
+  expect titles(tab) == ["Theirs", "One"]
+  tab.click("Save")
+  expect titles(other) == ["Mine", "Theirs", "One"]
 }
