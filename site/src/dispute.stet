@@ -15,6 +15,11 @@ pub type Dispute { pub readonly claimants: List<Claimant>, pub readonly estate: 
 
 pub Dispute is Json
 
+// A link holds the dispute as JSON, from which every name and figure is read back as it was.
+pub proof fn a_dispute_reads_back(dispute: Dispute) {
+  claim json.try_decode<Dispute>(json.encode(dispute)) == dispute
+}
+
 // Returns none if there are too few or too many claimants, or the estate is more than they claim.
 pub fn Dispute.of(take claimants: List<Claimant>, estate: Estate) -> Dispute? {
   claim (result is not none)

@@ -9,6 +9,11 @@ pub SavedCase is Json
 pub type Shelf { pub readonly cases: List<SavedCase> }
 pub Shelf is Json
 
+// The browser keeps the shelf as JSON, from which every case is read back as it was.
+pub proof fn a_shelf_reads_back(shelf: Shelf) {
+  claim json.try_decode<Shelf>(json.encode(shelf)) == shelf
+}
+
 pub fn Shelf.new() -> Shelf { Shelf { cases: [] } }
 
 // Saving the very same case again changes nothing.
