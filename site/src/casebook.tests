@@ -31,6 +31,7 @@ test "a card shows how each rule cuts the estate, and whom it favors" {
   expect tab.texts(css("{card} .claimed li"))
     == ["First wife 100", "Second wife 200", "Third wife 300"]
   expect favored_shown(tab, card) == ["", "A", "C", "AB"]
+  expect tab.attribute(css("{card} .favors:nth-of-type(6) [title]"), "title") == "Third wife"
   expect tab.texts(css("{card} .favors"))[0] == "favors nobody"
   expect tab.attribute(css("{card} .slices:nth-of-type(7) .who-1"), "style") == "width: 37.5%;"
   expect tab.attribute(css("{card} .slices:nth-of-type(7) .who-0"), "style") == "width: 25%;"

@@ -1,5 +1,5 @@
 import test_tabs { BrowserTab, css, open_blank_tab, open_tab, role }
-import ./helpers { number_in }
+import ./helpers { number_in, uneven_link }
 
 with test_tabs
 
@@ -30,6 +30,20 @@ test "the dots are at the present estate and its awards" {
     expect number_in(tab, ".now.who-{who}", "cx") == 370.0
     expect number_in(tab, ".now.who-{who}", "cy") == 330.0 - award
   }
+}
+
+test "the dots follow the chosen rule" {
+  tab = open_tab("/")
+  tab.click(role(:tab, "Equal losses"))
+  for who, award in [0.0, 50.0, 150.0] {
+    expect number_in(tab, ".now.who-{who}", "cy") == 330.0 - award
+  }
+}
+
+test "the halfway marks of odd figures are exact" {
+  tab = open_tab(uneven_link(7))
+  expect tab.texts(css(".growth .tick")) == ["award 9", "4 1/2", "0", "7 1/2", "estate 15"]
+  expect tab.texts(css(".marks > span")) == ["0", "half the claims, 7 1/2", "all, 15"]
 }
 
 test "dragging on the chart moves the estate until the button is let go" {

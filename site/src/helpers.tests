@@ -42,6 +42,10 @@ pub fn favored_shown(tab: BrowserTab, card: Str) -> List<Text> {
   })
 }
 
+// The address of a case in which a slip gives a different figure. Its claims are 2, 9 and 4, so the
+// largest is in the middle and the total is odd.
+pub fn uneven_link(estate: Estate) -> Text { "/?case={json.encode(dispute_of([2, 9, 4], estate))}" }
+
 // The address of a case with eight long names, large claims and long fractions.
 pub fn crowded_link() -> Text {
   amounts: List<Amount> = [1_000_000, 999_983, 3, 750_019, 999_983, 41, 500_009, 250_007]

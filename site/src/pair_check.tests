@@ -1,5 +1,5 @@
 import test_tabs { BrowserTab, css, open_tab, role }
-import ./helpers { enter }
+import ./helpers { enter, uneven_link }
 
 with test_tabs
 
@@ -50,4 +50,38 @@ test "a pair with no awards has no garment" {
   tab = open_tab("/")
   enter(tab, "Estate", "0")
   expect tab.is_visible("Neither was awarded anything, so there is no garment to contest.")
+}
+
+test "a pair may have no garment while the estate goes to someone else" {
+  tab = open_tab(uneven_link(1))
+  tab.click(role(:tab, "Equal losses"))
+  expect tab.count(css(".no-garment")) == 0
+  tab.click("A and C, unchanged")
+  expect tab.count(css(".no-garment")) == 1 and tab.count(css(".steps")) == 0
+}
+
+test "a failed pair's working keeps each figure with its claimant" {
+  tab = open_tab(uneven_link(7))
+  tab.click(role(:tab, "Proportional"))
+  tab.click("A and C, changed")
+  expect tab.texts(css(".steps li")) == [
+    "Together they hold 2 4/5. That is the garment.",
+    "Claimant A claims only 2, and so concedes 4/5.",
+    "Claimant C claims 4, and so concedes nothing.",
+    "They halve the contested 2, and take 1 each.",
+  ]
+  expect tab.texts(css(".verdict.fails")) == [
+    "The garment gives them 1 and 1 4/5, but the Proportional rule gave them 14/15 and 1 13/15.",
+  ]
+}
+
+test "each pair's button has its two seals, and a tick or a cross in the right color" {
+  tab = open_tab("/")
+  tab.click(role(:tab, "Equal awards"))
+  cross = tab.attribute(css("[aria-label='Remove A'] path"), "d")
+  for place, (one, other, color) in [(0, 1, "danger"), (0, 2, "danger"), (1, 2, "success")] {
+    button = ".pair:nth-child({place + 1})"
+    expect tab.count(css("{button} .who-{one} + .who-{other}")) == 1
+    expect (tab.attribute(css("{button} .{color} path"), "d") == cross) == (color == "danger")
+  }
 }

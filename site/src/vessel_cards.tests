@@ -1,5 +1,5 @@
 import test_tabs { css, open_tab }
-import ./helpers { awards_shown, number_in }
+import ./helpers { awards_shown, number_in, uneven_link }
 
 with test_tabs
 
@@ -30,6 +30,25 @@ test "each card says what its water level means" {
     tab.type("Slide the estate", "{estate}")
     expect tab.texts(css(".rule-talmud .reading")) == [reading]
   }
+}
+
+test "each card reads its level rightly just below half the claims, and just above" {
+  tab = open_tab(uneven_link(7))
+  expect awards_shown(tab, :proportional) == ["14/15", "4 1/5", "1 13/15"]
+  expect tab.texts(css(".reading")) == [
+    "Everyone is paid 7/15 of their claim.",
+    "Everyone gets 2 1/2, or their whole claim if that is less.",
+    "Everyone loses 3, or their whole claim if that is less.",
+    "Everyone gets 4, or half their claim if that is less.",
+  ]
+
+  tab.type("Slide the estate", "8")
+  expect tab.texts(css(".reading")) == [
+    "Everyone is paid 8/15 of their claim.",
+    "Everyone gets 3, or their whole claim if that is less.",
+    "Everyone loses 2 1/2, or their whole claim if that is less.",
+    "Everyone loses 4, or half their claim if that is less.",
+  ]
 }
 
 // The area of a claimant's glass or water, over all its chambers.
