@@ -1,4 +1,4 @@
-import test_tabs { BrowserTab, css, open_tab }
+import test_tabs { BrowserTab, css, open_tab, wait }
 import ./helpers { awards_shown, enter, favored_shown, save_as }
 
 with test_tabs
@@ -48,6 +48,19 @@ test "a double click deletes one case, and Undo brings it back" {
   expect titles(tab) == ["One"]
   tab.click("Undo")
   expect titles(tab) == ["Two", "One"]
+}
+
+test "Undo is offered for ten seconds, and nothing comes back without it" {
+  tab = open_tab("/")
+  save_as(tab, "One")
+  enter(tab, "Claim of A", "150")
+  tab.click(each("Delete One", "Open One, estate of 200"))
+  (listed, claim_of_a) = (titles(tab), tab.value("Claim of A"))
+  wait(9s)
+  expect tab.is_visible("Undo")
+  wait(2s)
+  expect not tab.is_visible("Undo")
+  expect titles(tab) == listed and tab.value("Claim of A") == claim_of_a
 }
 
 test "two tabs save, delete and undo without losing each other's cases" {

@@ -31,7 +31,17 @@ test "a dispute that can't be divided can't be read" {
     `{"claimants":[{"name":"","amount":1},{"name":"","amount":2}],"estate":4}`,
     `{"claimants":[{"name":"","amount":0},{"name":"","amount":2}],"estate":1}`,
     `{"claimants":[{"name":"","amount":1}],"estate":1}`,
+    `{"claimants":[{"name":"","amount":1000001},{"name":"","amount":2}],"estate":1}`,
+    `{"claimants":[{"name":"","amount":1.5},{"name":"","amount":2}],"estate":1}`,
+    `{"claimants":[{"name":"","amount":1},{"name":"","amount":2}],"estate":-1}`,
   ] {
     expect json.try_decode<Dispute>(text) is none
   }
+}
+
+test "eight claimants can be read, but not nine" {
+  size = each(8, 9)
+  claimants = List<Text>.filled(size, `{"name":"","amount":1000000}`).join(",")
+  text = `{"claimants":[ALL],"estate":8000000}`.replace("ALL", claimants)
+  expect (json.try_decode<Dispute>(text) is none) == (size == 9)
 }

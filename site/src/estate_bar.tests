@@ -41,13 +41,22 @@ test "pouring gives way to whatever the student does" {
   tab.set_frame_rate(10)
   tab.click("Pour")
   wait(1s)
-  match each(0..6) {
+  match each(0..9) {
     0 => tab.click("Pause")
     1 => tab.type("Slide the estate", "17")
     2 => tab.focus("Estate")
     3 => enter(tab, "Claim of C", "1")
     4 => tab.click("Remove C")
-    else => tab.click("Add a claimant")
+    5 => tab.click("Add a claimant")
+    6 => tab.click("Copy link")
+    7 => {
+      tab.point_at("Slide the estate", 5.0, 5.0)
+      tab.pointer_down()
+    }
+    else => {
+      tab.click("Save case")
+      tab.click("Cancel")
+    }
   }
 
   estate = tab.value("Estate")

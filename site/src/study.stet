@@ -148,7 +148,7 @@ fn pour_to(level: Int) {
 task pour {
   run while @is_pouring
 
-  // It changes the dispute only by `pour_to`, since any other way calls one of these three.
+  // It makes no new dispute or heading except by `pour_to`, since that takes one of these three.
   claim never uses Headed.revise except [pour_to]
   claim never uses Headed.opened
   claim Headed.guessed never called
