@@ -63,6 +63,7 @@ pub proof fn favor_shows_on_the_bar(division: Division, who: Size) {
 pub proof fn someone_is_not_favored(division: Division) {
   claim any who in 0..division.parts.size { not is_favored(division, who) }
 
+  // If it did, the awards would add up to more than the estate.
   if every who in 0..division.parts.size { is_favored(division, who) } {
     favoring_all_costs_more(
       division.parts,

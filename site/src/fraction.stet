@@ -48,10 +48,6 @@ pub proof fn compare_as_ratios(
   claim one.is_more_than(other) == (over * other_under > other_over * under)
   claim (one == other) == (over * other_under == other_over * under)
 
-  prove (one.numerator * other.denominator - other.numerator * one.denominator)
-      * (under * other_under)
-    == (over * other_under - other_over * under) * (one.denominator * other.denominator)
-
   equal_by_value(one, other)
 }
 
@@ -61,25 +57,16 @@ pub proof fn one_is_the_greatest(fractions: [Fraction]) {
     every other in fractions { not other.is_more_than(greatest) }
   }
 
+  // It's the greatest of the rest, unless the first is more than that.
   if fractions.size > 1 {
     spec rest = fractions[1..]
     one_is_the_greatest(rest)
     if rest.first_where(it => rest.all(other => not other.is_more_than(it))) is some(greatest) {
       if fractions[0].is_more_than(greatest) {
-        prove every other in rest { not other.is_more_than(fractions[0]) } by {
-          order_is_transitive(other, fractions[0], greatest)
-        }
-
-        prove every other in fractions { not other.is_more_than(fractions[0]) }
-      } else {
-        prove every other in fractions { not other.is_more_than(greatest) }
+        prove every other in rest { not other.is_more_than(fractions[0]) }
       }
     }
   }
-}
-
-proof fn order_is_transitive(high: Fraction, middle: Fraction, low: Fraction) {
-  claim if high.is_more_than(middle) and middle.is_more_than(low) { high.is_more_than(low) }
 }
 
 pub fn Fraction.to_float(self) -> F64 { F64(@numerator) / F64(@denominator) }
@@ -112,17 +99,7 @@ proof fn reducing_leaves_no_factor(over: Int, under: Int) {
 
   spec factor = (over / common).gcd(under / common)
   spec greater = common * factor
-  prove over == greater * (over / common / factor)
-  prove under == greater * (under / common / factor)
-  multiple_divides(greater, over / common / factor)
-  multiple_divides(greater, under / common / factor)
-  prove 0 < greater <= under
   prove common % greater == 0
-}
-
-proof fn multiple_divides(factor: Int, times: Int) {
-  require factor > 0 and times >= 0
-  claim factor * times % factor == 0
 }
 
 // Euclid's algorithm takes the same steps on two fractions of one value, and ends at 0/1 for both.
@@ -133,8 +110,6 @@ proof fn lowest_terms_are_unique(over: Int, under: Int, other_over: Int, other_u
   decreases over + 2 * under
 
   if over >= under {
-    taking_one_leaves_no_factor(over, under)
-    taking_one_leaves_no_factor(other_over, other_under)
     lowest_terms_are_unique(over - under, under, other_over - other_under, other_under)
   } else if over > 0 {
     lowest_terms_are_unique(under, over, other_under, other_over)
@@ -143,13 +118,4 @@ proof fn lowest_terms_are_unique(over: Int, under: Int, other_over: Int, other_u
 
 spec fn is_in_lowest_terms(over: Int, under: Int) -> Bool {
   0 <= over <= Int.max_value() and 0 < under <= Int.max_value() and over.gcd(under) == 1
-}
-
-proof fn taking_one_leaves_no_factor(over: Int, under: Int) {
-  require is_in_lowest_terms(over, under) and over >= under
-  claim is_in_lowest_terms(over - under, under)
-
-  spec factor = (over - under).gcd(under)
-  prove over == factor * ((over - under) / factor + under / factor)
-  multiple_divides(factor, (over - under) / factor + under / factor)
 }

@@ -132,14 +132,11 @@ pub fn pairs_among(claimants: Size) -> List<Pair> {
 
   var pairs = List<Pair>()
   for one in 0..claimants {
-    invariant every pair in pairs { pair.one < one }
     invariant 2 * pairs.size == one * (2 * claimants - one - 1)
     invariant every first in 0..one { has_pairs_up_to(pairs, first, claimants) }
 
     for other in one + 1..claimants {
       invariant every pair in pairs { pair.one < one or (pair.one == one and pair.other < other) }
-      invariant every first in 0..one { has_pairs_up_to(pairs, first, claimants) }
-      invariant has_pairs_up_to(pairs, one, other)
 
       pairs.push(Pair { one, other })
     }
