@@ -1,7 +1,7 @@
 import json
 import test_tabs { css, open_tab, wait }
 import ./amounts { Amount }
-import ./helpers { awards_shown, dispute_of, enter }
+import ./helpers { awards_shown, dispute_of, enter, uneven_link }
 
 with test_tabs
 
@@ -14,6 +14,11 @@ test "the slider and the field move together" {
   enter(tab, "Estate", "300")
   expect tab.value("Slide the estate") == "300"
   expect awards_shown(tab, :talmud) == ["50", "100", "150"]
+}
+
+test "half of an odd total is marked exactly" {
+  tab = open_tab(uneven_link(7))
+  expect tab.texts(css(".marks > span")) == ["0", "half the claims, 7 1/2", "all, 15"]
 }
 
 test "an estate that's out of range becomes the nearest one in range" {
@@ -50,7 +55,10 @@ test "pouring gives way to whatever the student does" {
     5 => tab.click("Add a claimant")
     6 => tab.click("Copy link")
     7 => {
-      tab.point_at("Slide the estate", 5.0, 5.0)
+      // A press on the thumb itself doesn't move it, so the slider has no input to report.
+      slider = tab.bounding_box("Slide the estate")
+      filled = (tab.value("Estate").to_float() else 0.0) / 600.0
+      tab.point_at("Slide the estate", slider.width * filled, slider.height / 2.0)
       tab.pointer_down()
     }
     else => {

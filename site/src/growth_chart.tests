@@ -43,7 +43,6 @@ test "the dots follow the chosen rule" {
 test "the halfway marks of odd figures are exact" {
   tab = open_tab(uneven_link(7))
   expect tab.texts(css(".growth .tick")) == ["award 9", "4 1/2", "0", "7 1/2", "estate 15"]
-  expect tab.texts(css(".marks > span")) == ["0", "half the claims, 7 1/2", "all, 15"]
 }
 
 test "dragging on the chart moves the estate until the button is let go" {
