@@ -40,7 +40,12 @@ It's written in Stet, whose pages are experimental. It has been tried only in Ch
 
 ## The rules that it keeps
 
-These are proved, for every dispute that the page can hold:
+### Proved of the figures
+
+These hold for every dispute that the page can hold. They're about the functions that work the
+figures out. No proof says what the page draws.
+
+The awards (division.stet, laws.stet and fraction.stet):
 
 - Awards are exact fractions that add up to the estate.
 - Nobody gets more than their claim, or less than nothing.
@@ -50,37 +55,90 @@ These are proved, for every dispute that the page can hold:
   their claim. Under equal awards, only someone who is paid in full gets less than another. Under
   equal losses, only someone who gets nothing loses less than another.
 - A smaller claim never gets more than a larger one, and equal claims get equal awards.
-- Dividing an estate never overflows or panics.
-- The functions that decide whether someone is favored, and whether a pair passes the garment test,
-  agree with those definitions.
-- No rule favors anyone when the estate is empty, or pays every claim in full.
+- A loss is the claim less the award. The part paid is the award over the claim, and the part of the
+  estate is the award over the estate. Neither part is more than 1.
+- What the largest claimant gets or loses settles everyone's award, in the way that the sentence
+  under each set of vessels says. Choosing and writing that sentence is only tested.
+- Every fraction is in lowest terms, and two are `==` just when they have the same value.
+
+Favor (favor.stet and laws.stet):
+
+- Someone is favored just when they're paid more than their proportional share. The list of the
+  favored has all of them, once each, and nobody else.
+- The part that could be paid to everyone is the estate over all the claims. Someone is favored just
+  when their part paid is more than that.
+- Proportional shares favor nobody, and no rule favors everyone. No rule favors anyone when the
+  estate is empty, or pays every claim in full.
+- A claimant's best rules are just those that no other rule beats. There's at least one, and none is
+  listed twice.
+
+The garment test (garment.stet):
+
+- The garment is the sum of the two awards. Each concession, the contested part, its half and both
+  shares are those of the garment rule.
+- A pair passes just when those shares are their awards.
+- The list of pairs has every two claimants, once. The tally of those that pass is only tested.
+
+Working out the awards, the losses, the parts, the favored, the best rules or a pair's working never
+overflows or panics.
+
+The cases (dispute.stet, shelf.stet and heading.stet):
+
+- A dispute has 2 to 8 claimants, and an estate that's no more than they claim. Renaming a claimant,
+  or changing a claim, leaves every other name and claim alone.
 - Adding a case to the list of saved ones, or removing one, leaves the others as they were.
+- A dispute or a list of saved cases reads back from its JSON as it was. Getting that text into the
+  address or the browser's storage, and out again, is only tested.
 - The case that's held for the heading never differs in names or claims from the dispute on the page.
 - The functions that set the heading keep a case that was opened or saved until its claimants change
   or it's deleted. They keep any heading when only the estate moves, and choose in the order above.
 
-The first two are claims on `Division` in division.stet, and the next four are in laws.stet. The
-last two are in heading.stet.
+### Proved of what the page does
 
-These are only tested:
+These are in app.stet, cases.stet and study.stet. They rest on Stet's model of a page, which is
+experimental.
+
+- Only saving, deleting and Undo write to the browser's storage. Only the form saves a case, and only
+  the list of saved cases deletes one. This covers every handler, including any that's added later.
+  That each passes on the right case is only tested.
+- A deleted case is put back only after Undo was pressed, and it's that same case.
+- A refused save takes out no case but the one that it tried to add. That it leaves this one too if
+  it was already listed is only tested.
+- Pour starts from the present estate, or from empty if that's full. After that, no frame changes a
+  name, a claim or the heading, or lowers the estate, and the pouring makes no new dispute in any
+  other way. Its speed, and that it ends full, are only tested.
+- The functions behind the controls make the change that's asked for. Those that set the estate or
+  a claim, add or remove a claimant, or open a case also stop the pouring. Setting the estate keeps
+  the heading, and updating the heading for the saved cases keeps the dispute. The proofs for a
+  changed claim and a removed claimant stop before the notice that the estate has come down.
+
+### Only tested
 
 - The awards match the Mishnah's figures, and a textbook method that uses no vessels.
-- What the page shows is what was worked out: the written fractions, the areas of glass and water,
-  the bars, the chart, the garment's steps and each claimant's best rule. Drawings use floats.
-- Editing, pouring, Undo, links and the browser's storage, including two tabs at once, full storage
-  and damaged data.
-- Each control calls the right one of the heading's functions, and the page draws the case that they
-  hold. Generated sessions compare what it shows with a plain model of the heading's rules.
+- What the page shows is what was worked out: the written fractions, the sentences, the areas of
+  glass and water, the bars, the chart, the garment's steps, and who is favored. The chart's lines
+  aren't proved, and drawings use floats.
+- Each control calls the right function with the right values, and the page draws the case that's
+  held for the heading. Generated sessions compare that with a plain model of the heading's rules.
+- Undo after opening a case, links and the browser's storage, including two tabs at once, full
+  storage and damaged data.
 - The layout fits a phone, a tablet and a desk.
+
+### Checked as it runs
+
+A dispute that's read from a link or from storage is tested against the limits, and refused if it
+breaks one. A typed claim is tested against its range.
 
 ## Other things that you'd notice
 
 - An estate that's typed larger than all the claims becomes their total. If the claims fall below
   the estate, it comes down with them and the page says so.
 - A typed number takes effect at Enter, or on leaving its field.
-- Pouring stops when you change a figure or open a case.
+- Pouring stops when you change a figure, open a case, begin to save one or copy a link.
 - The address holds the case, so a reload keeps it. A damaged link gives the opening case and a notice.
 - Saving never replaces a case, even one with the same title. The very same case is kept only once.
+- A case that the browser won't keep isn't listed, and the page says so. One that Undo brings back
+  is listed even then, with a notice, and is written with the next save that gets through.
 - Deleting a case, or opening one over unsaved claims, offers Undo for ten seconds.
 
 ## How it's built
