@@ -28,3 +28,11 @@ test "no run of clicks and typing breaks the page" {
   set_time_limit(120s)
   open_tab("/").run_random_steps(120)
 }
+
+test "on a phone, a claim is typed and the next tap pours" {
+  tab = open_tab("/")
+  tab.resize(390, 800)
+  tab.type("Claim of A", "150")
+  tab.tap("Pour")
+  expect tab.is_visible("Pause") and tab.is_visible("all, 650")
+}
