@@ -133,7 +133,8 @@ breaks one. A typed claim is tested against its range.
 
 - An estate that's typed larger than all the claims becomes their total. If the claims fall below
   the estate, it comes down with them and the page says so.
-- A typed number takes effect at Enter, or on leaving its field.
+- A typed number takes effect at Enter, or on leaving its field. If you leave it by pressing a
+  button, that's as the press ends, so the button doesn't move away meanwhile.
 - Pouring stops when you change a figure, open a case, begin to save one or copy a link.
 - The address holds the case, so a reload keeps it. A damaged link gives the opening case and a notice.
 - Saving never replaces a case, even one with the same title. The very same case is kept only once.
@@ -151,7 +152,7 @@ All the files are in site/src.
 |-|-|
 | The rules, with no vars or views | amounts, fraction, vessels, division, garment, laws, favor, dispute, shelf, heading |
 | Geometry and words | glassware, growth, wording, classics |
-| State | study, cases, address |
+| State | study, cases, address, presses |
 | Views | app and the rest, most with a style sheet beside them |
 
 It uses Stet's look, icons, data table, tabs, dialog and toasts. Three parts that might have fitted

@@ -1,4 +1,4 @@
-import test_tabs { css, open_tab }
+import test_tabs { css, open_tab, role }
 import ./helpers { awards_shown, enter }
 
 with test_tabs
@@ -57,4 +57,12 @@ test "there's room for eight, and a double click removes only one" {
   expect tab.count(css(".claimant")) == 8 and not tab.is_visible("Add a claimant")
   tab.double_click("Remove B")
   expect tab.count(css(".claimant")) == 7
+}
+
+test "a claim that's turned down as a button is pressed gets a notice that names it" {
+  tab = open_tab("/")
+  tab.type("Claim of A", each("0", "2.5", "1500000", "1e2"))
+  tab.click("Add a claimant")
+  expect tab.value("Claim of A") == "100" and tab.count(css(".claimant")) == 4
+  expect tab.has_text(role(:alert), "Claim of A")
 }
