@@ -147,3 +147,26 @@ test "a tab whose save was refused still hears of another tab's, and can save be
   tab.click("Save")
   expect titles(other) == ["Mine", "Theirs", "One"]
 }
+
+test "a tab whose first save was refused can save again, after another tab has" {
+  (tab, other) = (open_tab("/"), open_tab("/"))
+  tab.set_storage_full(true)
+  save_as(tab, "Mine")
+  tab.set_storage_full(false)
+  save_as(other, "Theirs")
+  tab.click("Save")
+  expect titles(tab) == ["Mine", "Theirs"] and titles(other) == ["Mine", "Theirs"]
+}
+
+test "a case that Undo can't write goes with the next save, even if another tab saves first" {
+  (tab, other) = (open_tab("/"), open_tab("/"))
+  save_as(tab, "One")
+  tab.click("Delete One")
+  tab.set_storage_full(true)
+  tab.click("Undo")
+  tab.set_storage_full(false)
+  save_as(other, "Theirs")
+  save_as(tab, "Mine")
+  tab.reload()
+  expect titles(tab) == ["Mine", "One", "Theirs"]
+}
