@@ -102,8 +102,7 @@ experimental.
   the list of saved cases deletes one. This covers every handler, including any that's added later.
   That each passes on the right case is only tested.
 - A deleted case is put back only after Undo was pressed, and it's that same case.
-- A refused save takes out no case but the one that it tried to add. That it leaves this one too if
-  it was already listed is only tested.
+- Saving and Undo never call the functions that take a case out.
 - Pour starts from the present estate, or from empty if that's full. After that, no frame changes a
   name, a claim or the heading, or lowers the estate, and the pouring makes no new dispute in any
   other way. Its speed, and that it ends full, are only tested.
@@ -139,7 +138,8 @@ breaks one. A typed claim is tested against its range.
 - The address holds the case, so a reload keeps it. A damaged link gives the opening case and a notice.
 - Saving never replaces a case, even one with the same title. The very same case is kept only once.
 - A case that the browser won't keep isn't listed, and the page says so. One that Undo brings back
-  is listed even then, with a notice, and is written with the next save that gets through.
+  is listed even then, in that tab and with a notice, and is written with the tab's next save that
+  gets through. A case that the browser won't delete stays listed, and the page says so.
 - Deleting a case, or opening one over unsaved claims, offers Undo for ten seconds.
 
 ## How it's built

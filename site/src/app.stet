@@ -14,15 +14,11 @@ import ./vessel_cards { VesselCards }
 // Only saving, deleting and Undo change the saved cases, or anything else in the browser's storage.
 claim never uses Storage.set except [cases.shelve, cases.unshelve]
 claim never uses cases.shelve except [cases.save, cases.undo_delete]
-claim never uses cases.unshelve except [cases.delete, cases.withdraw]
+claim never uses cases.unshelve except [cases.delete]
 
 // Only the form saves a case, and only the list of saved cases deletes one.
 claim never uses cases.save except [case_strip.SaveDialog]
 claim never uses cases.delete except [casebook.SavedCases]
-
-// Saving takes out no case but the one that it has just tried to add.
-claim never uses cases.withdraw except [cases.save]
-claim before cases.withdraw(case) { cases.shelve(case) called }
 
 // A case is put back only if it's the one that was deleted, and the student pressed Undo.
 claim before cases.undo_delete(case, _) {

@@ -5,8 +5,17 @@ import ./heading { Case }
 import ./shelf { SavedCase, Shelf }
 import ./study
 
-live stored = storage.slot("saved-cases", Shelf(), on.outside_change: study.follow_saved_cases())
-pub live saved = @stored.value.cases
+const key = "saved-cases"
+
+// A slot that has failed to write keeps the change, and stops following other tabs. So the page
+// writes with one slot and reads another, which always has just what's stored.
+live stored = storage.slot(key, Shelf(), on.outside_change: study.follow_saved_cases())
+live writer = storage.slot(key, Shelf(), shows_notice: false)
+
+// The cases that Undo brought back, and that the browser wouldn't keep.
+var unwritten = Shelf()
+
+pub live saved = @stored.value.joined(@unwritten).cases
 pub live is_unreadable = @stored.is_unreadable
 
 pub action open(case: Case) {
@@ -24,10 +33,8 @@ pub action open(case: Case) {
 
 // Returns false if the browser wouldn't keep it, in which case the student has been told so.
 pub fn save(case: SavedCase) -> Bool {
-  was_listed = @saved.has(case)
-  shelve(case)
-  if @stored.has_failed {
-    if not was_listed { withdraw(case) }
+  if not shelve(case) {
+    warn("This browser wouldn’t keep “{case.title}”, so it isn’t saved.")
     return false
   }
 
@@ -36,22 +43,15 @@ pub fn save(case: SavedCase) -> Bool {
   true
 }
 
-// The slot goes on listing a case that it couldn't write, which a reload would then lose. Taking
-// the case out may also clear the slot's own notice.
-fn withdraw(case: SavedCase) {
-  unshelve(case)
-  toasts.show(
-    "This browser wouldn’t keep “{case.title}”, so it isn’t saved.",
-    kind: :warning,
-    duration: 10s,
-  )
-}
-
 pub action delete(case: SavedCase) {
   overlap if running
 
   was_named = study.named_case == Case.saved(case)
-  unshelve(case)
+  if not unshelve(case) {
+    warn("This browser wouldn’t delete “{case.title}”.")
+    return
+  }
+
   study.follow_saved_cases()
   if await toasts.show_with_button("Deleted “{case.title}”.", "Undo") {
     undo_delete(case, was_named)
@@ -59,21 +59,56 @@ pub action delete(case: SavedCase) {
 }
 
 fn undo_delete(case: SavedCase, was_named: Bool) {
-  shelve(case)
+  if not shelve(case) {
+    @unwritten.add(case)
+    warn(
+      "This browser wouldn’t keep “{case.title}”. A reload will lose it, unless a save gets through first.",
+      duration: 0s,
+    )
+  }
 
   // The heading that took this case's place was guessed without it.
   if was_named { study.guess_case_again() } else { study.follow_saved_cases() }
 }
 
-// These two are the page's only ways to write to storage, as app.stet claims.
-fn shelve(case: SavedCase) {
-  claim never uses Shelf.remove
-
-  @stored.change(it => it.add(case))
+fn warn(text: Str, duration: Duration = 10s) {
+  toasts.show(text, kind: :warning, duration: duration)
 }
 
-fn unshelve(case: SavedCase) {
+// These two are the page's only ways to write to storage, as app.stet claims. Each returns false,
+// and changes nothing, if the browser refuses.
+fn shelve(case: SavedCase) -> Bool {
+  claim never uses Shelf.remove
+
+  var shelf = newest().joined(@unwritten)
+  shelf.add(case)
+  if not write(shelf) { return false }
+  @unwritten = Shelf()
+  true
+}
+
+fn unshelve(case: SavedCase) -> Bool {
   claim never uses Shelf.add
 
-  @stored.change(it => it.remove(case))
+  var shelf = newest()
+  shelf.remove(case)
+  if not write(shelf) { return false }
+  @unwritten.remove(case)
+
+  // That may have made room for the unwritten cases.
+  if write(shelf.joined(@unwritten)) { @unwritten = Shelf() }
+  true
+}
+
+// This tab may not have heard of another's save yet.
+fn newest() -> Shelf {
+  @stored.read_again()
+  @stored.value
+}
+
+fn write(shelf: Shelf) -> Bool {
+  if shelf == @stored.value { return true }
+  @writer.set(shelf)
+  @stored.read_again()
+  not @writer.has_failed
 }

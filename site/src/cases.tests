@@ -109,7 +109,7 @@ test "damaged storage isn't passed off as an empty shelf" {
   tab.store(:local, "saved-cases", "[broken")
   expect tab.is_visible("The cases that were saved in this browser can’t be read.")
   save_as(tab, "Afresh")
-  expect titles(tab) == ["Afresh"]
+  expect titles(tab) == ["Afresh"] and tab.stored(:local, "saved-cases.unread") == "[broken"
 }
 
 test "a refused save costs nothing that was there, even text that can't be read" {
@@ -127,7 +127,10 @@ test "a case that Undo can't write stays listed with a notice, until a save gets
   tab.click("Delete One")
   tab.set_storage_full(true)
   tab.click("Undo")
-  expect tab.is_visible("Your changes couldn't be saved on this device.")
+  wait(1m)
+  expect tab.is_visible(
+    "This browser wouldn’t keep “One”. A reload will lose it, unless a save gets through first."
+  )
   save_as(tab, "One")
   expect titles(tab) == ["One"]
   tab.set_storage_full(false)
@@ -169,4 +172,23 @@ test "a case that Undo can't write goes with the next save, even if another tab 
   save_as(tab, "Mine")
   tab.reload()
   expect titles(tab) == ["Mine", "One", "Theirs"]
+}
+
+test "a case that the browser won't delete stays listed, with a notice" {
+  tab = open_tab("/")
+  save_as(tab, "One")
+  tab.set_storage_full(true)
+  tab.click("Delete One")
+  expect titles(tab) == ["One"] and tab.is_visible("This browser wouldn’t delete “One”.")
+}
+
+test "a save or a deletion keeps a case that this tab hasn't yet heard of" {
+  (tab, other) = (open_tab("/"), open_tab("/", browser: "other"))
+  for it in [tab, other] { save_as(it, "One") }
+  save_as(other, "Theirs")
+  tab.store(:local, "saved-cases", other.stored(:local, "saved-cases"), is_heard: false)
+  is_saving = each(true, false)
+  if is_saving { save_as(tab, "Mine") } else { tab.click("Delete One") }
+  tab.reload()
+  expect titles(tab) == if is_saving { ["Mine", "Theirs", "One"] } else { ["Theirs"] }
 }

@@ -28,3 +28,14 @@ pub fn Shelf.remove(edit self, case: SavedCase) {
 
   @cases.retain(other => other != case)
 }
+
+// This shelf, with those of `newer`'s cases that it lacks put first.
+pub fn Shelf.joined(self, newer: Shelf) -> Shelf {
+  claim every case: SavedCase {
+    result.cases.has(case) == (@cases.has(case) or newer.cases.has(case))
+  }
+
+  claim if newer.cases.is_empty() { result == self }
+
+  Shelf { cases: newer.cases.filter(case => not @cases.has(case)) + @cases }
+}
