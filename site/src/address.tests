@@ -39,3 +39,13 @@ test "a damaged link says so, and shows the opening case" {
   expect tab.is_visible("That link’s case couldn’t be read, so here is the opening case.")
   expect awards_shown(tab, :talmud) == ["50", "75", "75"]
 }
+
+test "a reload during a pour keeps the claim that was typed just before it" {
+  tab = open_tab("/")
+  tab.set_frame_rate(10)
+  tab.type("Claim of A", "150")
+  tab.click("Pour")
+  wait(5s)
+  tab.reload()
+  expect tab.value("Claim of A") == "150"
+}
