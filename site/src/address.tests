@@ -1,4 +1,4 @@
-import test_tabs { open_tab, wait }
+import test_tabs { BrowserTab, open_tab, wait }
 import ./helpers { awards_shown, enter }
 
 with test_tabs
@@ -48,4 +48,39 @@ test "a reload during a pour keeps the claim that was typed just before it" {
   wait(5s)
   tab.reload()
   expect tab.value("Claim of A") == "150"
+}
+
+// What the student is doing, which may never leave the dispute still.
+type Bustle = pouring | sliding | renaming | retyping_a_claim
+
+// The name and claim of A and the estate, which are all that a Bustle changes.
+fn figures(tab: BrowserTab) -> List<Text> {
+  ["Name of A", "Claim of A", "Estate"].map(field => tab.value(field))
+}
+
+test "whatever is going on, a reload comes back to a case of the last half second" {
+  bustle = Bustle.all[each(0..Bustle.all.size)]
+  tenths = each(1..=12)
+  tab = open_tab("/")
+  tab.set_frame_rate(10)
+  if bustle is :pouring { tab.click("Pour") }
+  var shown: List<List<Text>> = [figures(tab)]
+  var addresses = Set<Text>()
+  for tenth in 1..=tenths {
+    match bustle {
+      :pouring => {}
+      :sliding => tab.type("Slide the estate", "{tenth}")
+      :renaming => tab.type("Name of A", "{tenth}")
+      :retyping_a_claim => enter(tab, "Claim of A", "{tenth}")
+    }
+
+    wait(100ms)
+    shown.push(figures(tab))
+    addresses.add(tab.address())
+  }
+
+  // Browsers limit how often a page may change its address.
+  expect addresses.size <= 2 + tenths / 4
+  tab.reload()
+  expect shown[max(shown.size - 6, 0)..].has(figures(tab))
 }
