@@ -135,7 +135,8 @@ breaks one. A typed claim is tested against its range.
 - A typed number takes effect at Enter, or on leaving its field. If you leave it by pressing a
   button, that's as the press ends, so the button doesn't move away meanwhile.
 - Pouring stops when you change a figure, open a case, begin to save one or copy a link.
-- The address holds the case, so a reload keeps it. A damaged link gives the opening case and a notice.
+- The address holds the case, at most half a second behind, so a reload keeps it. A damaged link
+  gives the opening case and a notice.
 - Saving never replaces a case, even one with the same title. The very same case is kept only once.
 - A case that the browser won't keep isn't listed, and the page says so. One that Undo brings back
   is listed even then, in that tab and with a notice, and is written with the tab's next save that

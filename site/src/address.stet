@@ -13,14 +13,7 @@ pub fn linked() -> Dispute? {
   json.try_decode<Dispute>(text)
 }
 
-task follow_the_dispute {
-  restart on study.current
-
-  // Browsers limit how often a page may change its address, so wait until the slider rests.
-  await sleep(300ms)
-  write()
-}
-
+// This comes before the task that writes over the link.
 task report_a_damaged_link {
   if linked() is none {
     toasts.show(
@@ -28,6 +21,22 @@ task report_a_damaged_link {
       kind: :warning,
       duration: 10s,
     )
+  }
+}
+
+task follow_the_dispute {
+  restart on study.current
+
+  catch_up()
+}
+
+// Browsers limit how often a page may change its address, so this rests after each change.
+action catch_up() {
+  skip if running
+
+  while linked() != study.current {
+    write()
+    await sleep(400ms)
   }
 }
 
