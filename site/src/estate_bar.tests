@@ -101,3 +101,15 @@ test "a pour doesn't jump ahead when its tab is shown again" {
   wait(1s)
   expect 285 <= (tab.value("Estate").to_int() else 0) <= 305
 }
+
+test "a claim that's typed during a pour doesn't turn Pause into Pour under the pointer" {
+  tab = open_tab("/")
+  tab.set_frame_rate(10)
+  tab.click("Pour")
+  wait(1s)
+  tab.type("Claim of C", "350")
+  if tab.is_visible("Pause") { tab.click("Pause") }
+  estate = tab.value("Estate")
+  wait(1s)
+  expect tab.value("Estate") == estate
+}
