@@ -113,3 +113,16 @@ test "a claim that's typed during a pour doesn't turn Pause into Pour under the 
   wait(1s)
   expect tab.value("Estate") == estate
 }
+
+test "the button does what it said as it was pressed, whichever field was being typed in" {
+  tab = open_tab("/")
+  tab.set_frame_rate(10)
+  if each(true, false) { tab.click("Pour") }
+  wait(1s)
+  tab.type(each("Name of A", "Claim of A", "Estate", "Slide the estate"), "50")
+  said_pour = tab.is_visible("Pour")
+  tab.click(css(".pour"))
+  estate = tab.value("Estate")
+  wait(1s)
+  expect (tab.value("Estate") != estate) == said_pour
+}
