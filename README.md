@@ -134,7 +134,8 @@ breaks one. A typed claim is tested against its range.
   the estate, it comes down with them and the page says so.
 - A typed number takes effect at Enter, or on leaving its field. If you leave it by pressing a
   button, that's as the press ends, so the button doesn't move away meanwhile.
-- Pouring stops when you change a figure, open a case, begin to save one or copy a link.
+- Pouring stops when you change a figure or go into its field, open a case, begin to save one or
+  copy a link.
 - The address holds the case, at most half a second behind, so a reload keeps it. A damaged link
   gives the opening case and a notice.
 - Saving never replaces a case, even one with the same title. The very same case is kept only once.

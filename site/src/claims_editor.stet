@@ -47,6 +47,8 @@ view ClaimantFields(who: Size, claimant: Claimant) {
       min="1"
       max={max_amount}
       value={claimant.amount}
+      // A pour that stopped only as the field was left would turn a press on Pause into Pour.
+      on.focus={study.stop_pouring()}
       on.change={study.set_amount(who, value)}
     />
     if study.current.can_remove() {
