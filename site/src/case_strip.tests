@@ -145,6 +145,14 @@ test "undoing a deletion chooses again, unless a case has been opened since" {
   expect heading(tab) == "Large estate"
 }
 
+test "undoing a deletion in another tab chooses again too" {
+  (tab, other) = (open_small_estate(), open_tab("/"))
+  other.click("Delete Small estate")
+  expect heading(tab) == "Large estate"
+  other.click("Undo")
+  expect heading(tab) == "Small estate"
+}
+
 test "a case that Undo brings back names claims that had no title" {
   tab = open_tab("/")
   enter(tab, "Claim of A", "150")
