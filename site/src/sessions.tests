@@ -20,6 +20,7 @@ type Step =
   | delete(u8)
   | delete_and_undo(u8)
   | delete_in_other_tab(u8)
+  | delete_and_undo_in_other_tab(u8)
   | type_estate(Level)
   | slide_estate(Level)
   | change_claim
@@ -76,7 +77,8 @@ fn play(step: Step, tab: BrowserTab, edit model: Model) {
     }
     :delete(pick)
       | :delete_and_undo(pick)
-      | :delete_in_other_tab(pick) => if not model.saved.is_empty() {
+      | :delete_in_other_tab(pick)
+      | :delete_and_undo_in_other_tab(pick) => if not model.saved.is_empty() {
         delete(step, Int(pick) % model.saved.size, tab, edit model)
       }
     :type_estate(level) => {
@@ -110,22 +112,17 @@ fn play(step: Step, tab: BrowserTab, edit model: Model) {
 }
 
 fn delete(step: Step, place: Int, tab: BrowserTab, edit model: Model) {
-  button = css(saved_card(place, "Delete"))
-  if step is :delete_in_other_tab(_) {
-    other = open_tab("/")
-    other.click(button)
-    other.close()
-  } else {
-    tab.click(button)
-  }
-
+  is_in_other_tab = step is :delete_in_other_tab(_) | :delete_and_undo_in_other_tab(_)
+  deleter = if is_in_other_tab { open_tab("/") } else { tab }
+  deleter.click(css(saved_card(place, "Delete")))
   entry = model.saved.remove(place)
   was_named = model.named == entry
-  if step is :delete_and_undo(_) {
-    tab.click("Undo")
+  if step is :delete_and_undo(_) | :delete_and_undo_in_other_tab(_) {
+    deleter.click("Undo")
     model.saved.insert(0, entry)
   }
 
+  if is_in_other_tab { deleter.close() }
   if was_named { model.choose() }
 }
 
