@@ -35,8 +35,8 @@ It's written in Stet, whose pages are experimental. It has been tried only in Ch
   nothing says which case is meant. The page then chooses among the cases with exactly these names
   and claims. It prefers those with this very estate, then a classic one, then the newest saved,
   which is the first under "Your cases". If there is none, the heading is "A case of your own."
-- It chooses again if you undo that deletion, unless you've opened or saved a case since. It also
-  chooses again if the heading names no case, and Undo or another tab adds one.
+- It chooses again if you undo that deletion, in any tab, unless you've opened or saved a case since.
+  It also chooses again if the heading names no case, and Undo or another tab adds one.
 
 ## The rules that it keeps
 

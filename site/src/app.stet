@@ -21,7 +21,7 @@ claim never uses cases.save except [case_strip.SaveDialog]
 claim never uses cases.delete except [casebook.SavedCases]
 
 // A case is put back only if it's the one that was deleted, and the student pressed Undo.
-claim before cases.undo_delete(case, _) {
+claim before cases.undo_delete(case) {
   cases.unshelve(case) called and toasts.show_with_button(button: "Undo") returned true
 }
 

@@ -46,19 +46,16 @@ pub fn save(case: SavedCase) -> Bool {
 pub action delete(case: SavedCase) {
   overlap if running
 
-  was_named = study.named_case == Case.saved(case)
   if not unshelve(case) {
     warn("This browser wouldn’t delete “{case.title}”.")
     return
   }
 
   study.follow_saved_cases()
-  if await toasts.show_with_button("Deleted “{case.title}”.", "Undo") {
-    undo_delete(case, was_named)
-  }
+  if await toasts.show_with_button("Deleted “{case.title}”.", "Undo") { undo_delete(case) }
 }
 
-fn undo_delete(case: SavedCase, was_named: Bool) {
+fn undo_delete(case: SavedCase) {
   if not shelve(case) {
     @unwritten.add(case)
     warn(
@@ -67,8 +64,7 @@ fn undo_delete(case: SavedCase, was_named: Bool) {
     )
   }
 
-  // The heading that took this case's place was guessed without it.
-  if was_named { study.guess_case_again() } else { study.follow_saved_cases() }
+  study.follow_saved_cases()
 }
 
 fn warn(text: Str, duration: Duration = 10s) {

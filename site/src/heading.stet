@@ -12,58 +12,56 @@ fn Case.dispute(self) -> Dispute {
   }
 }
 
-// A dispute, and the case that it goes by. `is_guess` is false if the student opened or saved that
-// case, and true if nothing says which one is meant.
-pub type Headed { pub readonly dispute: Dispute, pub readonly case: Case?, is_guess: Bool }
+// A dispute, and the case that it goes by. `lost` has the cases that were deleted while they headed
+// the page, since the student last opened or saved one.
+pub type Headed { pub readonly dispute: Dispute, pub readonly case: Case?, lost: List<SavedCase> }
   // The heading never names a case whose names or claims differ from those on the page.
   claim if @case is some(case) { case.dispute().claimants == @dispute.claimants }
 
 pub fn Headed.opened(case: Case) -> Headed {
-  claim result.case == case and result.dispute == case.dispute() and not result.is_guess
+  claim result.case == case and result.dispute == case.dispute() and result.lost.is_empty()
 
-  Headed { dispute: case.dispute(), case, is_guess: false }
+  Headed { dispute: case.dispute(), case, lost: [] }
 }
 
 pub fn Headed.guessed(take dispute: Dispute, saved: [SavedCase]) -> Headed {
-  claim result.case == likeliest(dispute, saved) and result.dispute == dispute and result.is_guess
+  claim result.case == likeliest(dispute, saved) and result.dispute == dispute
+  claim result.lost.is_empty()
 
-  Headed { case: likeliest(dispute, saved), dispute, is_guess: true }
+  Headed { case: likeliest(dispute, saved), dispute, lost: [] }
 }
 
 pub fn Headed.revise(edit self, dispute: Dispute, saved: [SavedCase]) {
-  claim @dispute == dispute
+  claim @dispute == dispute and @lost == old @lost
 
   // Moving the estate never changes the heading.
-  claim if dispute.claimants == old @dispute.claimants {
-    @case == old @case and @is_guess == old @is_guess
-  } else {
-    self == Headed.guessed(dispute, saved)
-  }
+  claim @case
+    == if dispute.claimants == old @dispute.claimants { old @case } else { likeliest(dispute, saved) }
 
-  if dispute.claimants == @dispute.claimants {
-    @dispute = dispute
-  } else {
-    self = Headed.guessed(dispute, saved)
-  }
+  if dispute.claimants != @dispute.claimants { @case = likeliest(dispute, saved) }
+  @dispute = dispute
 }
 
-// For when the saved cases have changed. A heading stays for as long as its case is there.
+// For when the saved cases have changed, in any tab. A heading stays for as long as its case is
+// there, unless a lost case has come back, since that heading was guessed without it.
 pub fn Headed.follow(edit self, saved: [SavedCase]) {
   spec is_there = old @case is some(case) and (if case is :saved(it) { saved.has(it) })
-  claim self == if is_there { old self } else { Headed.guessed(old @dispute, saved) }
-
-  match @case {
-    some(:classic(_)) => {}
-    some(:saved(case)) if saved.has(case) => {}
-    else => self = Headed.guessed(@dispute, saved)
+  spec is_one_back = any case in old @lost { saved.has(case) }
+  claim @dispute == old @dispute
+  claim @case == if is_there and not is_one_back { old @case } else { likeliest(@dispute, saved) }
+  claim every case: SavedCase {
+    @lost.has(case)
+      == (not saved.has(case) and ((old @lost).has(case) or old @case == Case.saved(case)))
   }
-}
 
-// A case that the student opened or saved is left as it is.
-pub fn Headed.guess_again(edit self, saved: [SavedCase]) {
-  claim self == if old @is_guess { Headed.guessed(old @dispute, saved) } else { old self }
+  var must_choose = @case is none or @lost.any(case => saved.has(case))
+  @lost.retain(case => not saved.has(case))
+  if @case is some(:saved(case)) and not saved.has(case) {
+    @lost.push(case)
+    must_choose = true
+  }
 
-  if @is_guess { self = Headed.guessed(@dispute, saved) }
+  if must_choose { @case = likeliest(@dispute, saved) }
 }
 
 // `saved` has the newest first.

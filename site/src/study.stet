@@ -38,12 +38,6 @@ pub fn follow_saved_cases() {
   @headed.follow(cases.saved)
 }
 
-pub fn guess_case_again() {
-  claim @headed.dispute == old @headed.dispute
-
-  @headed.guess_again(cases.saved)
-}
-
 fn change(make_change: fn(edit Dispute)) {
   var dispute = copy @current
   make_change(edit dispute)
