@@ -95,17 +95,17 @@ The cases (dispute.stet, shelf.stet and heading.stet):
 
 ### Proved of what the page does
 
-These are in app.stet, cases.stet and study.stet. They rest on Stet's model of a page, which is
-experimental.
+These are in app.stet, cases.stet, study.stet and pouring.stet. They rest on Stet's model of a page,
+which is experimental.
 
 - Only saving, deleting and Undo write to the browser's storage. Only the form saves a case, and only
   the list of saved cases deletes one. This covers every handler, including any that's added later.
   That each passes on the right case is only tested.
 - A deleted case is put back only after Undo was pressed, and it's that same case.
 - Saving and Undo never call the functions that take a case out.
-- Pour starts from the present estate, or from empty if that's full. After that, no frame changes a
-  name, a claim or the heading, or lowers the estate, and the pouring makes no new dispute in any
-  other way. Its speed, and that it ends full, are only tested.
+- Pour starts from the present estate, or from empty if that's full. After that, the pouring never
+  changes a name, a claim or the heading, or lowers the estate. Its speed, and that it ends full, are
+  only tested.
 - The functions behind the controls make the change that's asked for. Those that set the estate or
   a claim, add or remove a claimant, or open a case also stop the pouring. Setting the estate keeps
   the heading, and updating the heading for the saved cases keeps the dispute. The proofs for a
@@ -154,7 +154,7 @@ All the files are in site/src.
 |-|-|
 | The rules, with no vars or views | amounts, fraction, vessels, division, garment, laws, favor, dispute, shelf, heading |
 | Geometry and words | glassware, growth, wording, classics |
-| State | study, cases, address, presses |
+| State | study, pouring, cases, address, presses |
 | Views | app and the rest, most with a style sheet beside them |
 
 It uses Stet's look, icons, data table, tabs, dialog and toasts. Three parts that might have fitted

@@ -6,6 +6,7 @@ import ./claims_editor { ClaimsEditor }
 import ./close_up { CloseUp }
 import ./comparison { Comparison }
 import ./estate_bar { EstateBar }
+import ./pouring
 import ./presses
 import ./sources { Sources }
 import ./study

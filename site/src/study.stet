@@ -7,9 +7,6 @@ import ./classics
 import ./dispute { Dispute }
 import ./heading { Case, Headed }
 
-// How long it takes to pour from an empty estate to a full one.
-const pouring_ms = 12_000.0
-
 var headed = Headed.guessed(address.linked() else classics.opening.dispute, cases.saved)
 pub live current = @headed.dispute
 pub live named_case = @headed.case
@@ -130,34 +127,11 @@ pub fn start_pouring() {
 pub fn stop_pouring() { @is_pouring = false }
 
 // One frame of pouring. It never changes a claim or the heading, and never lowers the estate.
-fn pour_to(level: Int) {
+pub fn pour_to(level: Int) {
   spec before = old @headed.dispute
   claim differs_only_in_estate(old @headed, @headed)
   claim @headed.dispute.estate >= before.estate
   claim if before.estate <= level <= before.total() { @headed.dispute.estate == level }
 
   if level > @current.estate { change(it => it.set_estate(level)) }
-}
-
-task pour {
-  run while @is_pouring
-
-  // It makes no new dispute or heading except by `pour_to`, since that takes one of these three.
-  claim never uses Headed.revise except [pour_to]
-  claim never uses Headed.opened
-  claim Headed.guessed never called
-
-  total = @current.total()
-  var poured = F64(@current.estate)
-  var last_frame = await Window.next_frame()
-  while @current.estate < total {
-    now = await Window.next_frame()
-
-    // A hidden tab gets no frames, and shouldn't jump ahead when it's shown again.
-    poured += F64(total) * min(now - last_frame, 100.0) / pouring_ms
-    last_frame = now
-    pour_to(poured.to_int_clamped(0, total))
-  }
-
-  stop_pouring()
 }

@@ -1,0 +1,31 @@
+// Pours the estate in, a frame at a time. It's kept out of study.stet so that it can't assign to
+// the dispute, and has to go through that file's functions.
+import ./heading { Headed }
+import ./study
+
+// How long it takes to pour from an empty estate to a full one.
+const pouring_ms = 12_000.0
+
+task pour {
+  run while study.is_pouring
+
+  // It makes no new dispute or heading except by `pour_to`, since that takes one of these four.
+  claim never uses Headed.revise except [study.pour_to]
+  claim never uses Headed.opened
+  claim Headed.guessed never called
+  claim Headed.follow never called
+
+  total = study.current.total()
+  var poured = F64(study.current.estate)
+  var last_frame = await Window.next_frame()
+  while study.current.estate < total {
+    now = await Window.next_frame()
+
+    // A hidden tab gets no frames, and shouldn't jump ahead when it's shown again.
+    poured += F64(total) * min(now - last_frame, 100.0) / pouring_ms
+    last_frame = now
+    study.pour_to(poured.to_int_clamped(0, total))
+  }
+
+  study.stop_pouring()
+}
