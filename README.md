@@ -15,6 +15,17 @@ It's written in Stet, whose pages are experimental. It has been tried only in Ch
     stet test           # runs the tests, some of them in Chromium
     stet release        # writes the site to site/dist
 
+## Questions for the owner
+
+1. **Should Undo protect newer work too?** Open a case over unsaved claims, change a claim, and press
+   Undo. The earlier claims come back, and the change is gone. Undo could offer its own Undo.
+2. **Should removing a claimant offer Undo?** Their name and claim go at once, with no way back.
+3. **Should a story name an estate?** "Two hold a garment worth 100" stays above an estate of 140, as
+   does the father's 120 in Jacob's four sons. They could say "In the Mishnah, ...".
+4. **Should Undo put a deleted case back in its old place?** It goes first, and counts as the newest.
+5. **Should there be a way to recover saved cases that can't be read?** The page says that they
+   can't. The next save sets their text aside in the browser, where the page never shows it.
+
 ## What the owner has settled
 
 - **A rule "favors"** whoever it pays more than their proportional share, so proportional shares
@@ -86,12 +97,14 @@ The cases (dispute.stet, shelf.stet and heading.stet):
 
 - A dispute has 2 to 8 claimants, and an estate that's no more than they claim. Renaming a claimant,
   or changing a claim, leaves every other name and claim alone.
-- Adding a case to the list of saved ones, or removing one, leaves the others as they were.
+- Adding a case to the list of saved ones, or removing one, leaves the others as they were. Joining
+  the stored cases with those that wait to be written loses none.
 - A dispute or a list of saved cases reads back from its JSON as it was. Getting that text into the
   address or the browser's storage, and out again, is only tested.
 - The case that's held for the heading never differs in names or claims from the dispute on the page.
 - The functions that set the heading keep a case that was opened or saved until its claimants change
-  or it's deleted. They keep any heading when only the estate moves, and choose in the order above.
+  or it's deleted, and choose again if it comes back. They keep any heading when only the estate
+  moves, and choose in the order above.
 
 ### Proved of what the page does
 
@@ -100,9 +113,9 @@ which is experimental.
 
 - Only saving, deleting and Undo write to the browser's storage. Only the form saves a case, and only
   the list of saved cases deletes one. This covers every handler, including any that's added later.
-  That each passes on the right case is only tested.
-- A deleted case is put back only after Undo was pressed, and it's that same case.
-- Saving and Undo never call the functions that take a case out.
+  That each passes on the right case, and writes the other cases back with it, is only tested.
+- A deletion is undone only after Undo was pressed, and for that same case.
+- Saving and Undo never ask for a case to be deleted.
 - Pour starts from the present estate, or from empty if that's full. After that, the pouring never
   changes a name, a claim or the heading, or lowers the estate. Its speed, and that it ends full, are
   only tested.
@@ -120,8 +133,8 @@ which is experimental.
 - Each control calls the right function with the right values, and the page draws the case that's
   held for the heading. Generated sessions compare that with a plain model of the heading's rules.
 - Undo after opening a case, links and the browser's storage, including two tabs at once, full
-  storage and damaged data.
-- The layout fits a phone, a tablet and a desk.
+  storage and damaged data. Generated sessions compare two tabs' saved cases with a plain model.
+- The layout fits a phone, a tablet and a desk, and a button can be pressed straight after typing.
 
 ### Checked as it runs
 
