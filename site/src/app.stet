@@ -6,11 +6,13 @@ import ./claims_editor { ClaimsEditor }
 import ./close_up { CloseUp }
 import ./comparison { Comparison }
 import ./estate_bar { EstateBar }
-import ./pouring
-import ./presses
 import ./sources { Sources }
 import ./study
 import ./vessel_cards { VesselCards }
+
+// These are imported for their tasks, which start with the page.
+import ./pouring
+import ./presses
 
 // Only saving, deleting and Undo change the saved cases, or anything else in the browser's storage.
 claim never uses Storage.set except [cases.shelve, cases.unshelve]

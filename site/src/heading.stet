@@ -36,7 +36,11 @@ pub fn Headed.revise(edit self, dispute: Dispute, saved: [SavedCase]) {
 
   // Moving the estate never changes the heading.
   claim @case
-    == if dispute.claimants == old @dispute.claimants { old @case } else { likeliest(dispute, saved) }
+    == if dispute.claimants == old @dispute.claimants {
+      old @case
+    } else {
+      likeliest(dispute, saved)
+    }
 
   if dispute.claimants != @dispute.claimants { @case = likeliest(dispute, saved) }
   @dispute = dispute
