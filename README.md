@@ -15,17 +15,6 @@ It's written in Stet, whose pages are experimental. It has been tried only in Ch
     stet test           # runs the tests, some of them in Chromium
     stet release        # writes the site to site/dist
 
-## Questions for the owner
-
-1. **Should Undo protect newer work too?** Open a case over unsaved claims, change a claim, and press
-   Undo. The earlier claims come back, and the change is gone. Undo could offer its own Undo.
-2. **Should removing a claimant offer Undo?** Their name and claim go at once, with no way back.
-3. **Should a story name an estate?** "Two hold a garment worth 100" stays above an estate of 140, as
-   does the father's 120 in Jacob's four sons. They could say "In the Mishnah, ...".
-4. **Should Undo put a deleted case back in its old place?** It goes first, and counts as the newest.
-5. **Should there be a way to recover saved cases that can't be read?** The page says that they
-   can't. The next save sets their text aside in the browser, where the page never shows it.
-
 ## What the owner has settled
 
 - **A rule "favors"** whoever it pays more than their proportional share, so proportional shares
@@ -36,6 +25,25 @@ It's written in Stet, whose pages are experimental. It has been tried only in Ch
   and the estate is whole and no more than all the claims.
 - **The quotations stay.** They, their translations and their attributions haven't been checked
   against printed editions.
+- **Undo never takes away newer work.** See "Undo" below.
+- **Removing a claimant offers Undo.**
+- **A story is true at any estate.** One that names an estate gives it as the source's, and not as
+  the one on the page.
+- **A deleted case that Undo brings back goes first,** and counts as the newest.
+- **The page offers no way to recover saved cases that can't be read.** It says that they can't. The
+  next save sets their text aside in the browser, where the page never shows it.
+
+## Undo
+
+- Removing a claimant, opening a case over unsaved claims, or deleting a case offers Undo for ten
+  seconds.
+- Undo for a removal or an opening stops any pouring, and gives back the names, claims, order and
+  estate that were there just before. The heading is chosen as after any change to the claimants.
+- Those two offers end, and leave the screen, as soon as a name or a claim changes, or a claimant is
+  added or removed. So of two removals in a row, only the second can be undone.
+- Opening a case ends the offer for a removal, but not the offer for an earlier opening. Moving the
+  estate or saving a case ends neither.
+- None of these ends the offer for a deleted case.
 
 ## The heading above the claims
 
@@ -155,7 +163,7 @@ breaks one. A typed claim is tested against its range.
 - A case that the browser won't keep isn't listed, and the page says so. One that Undo brings back
   is listed even then, in that tab and with a notice, and is written with the tab's next save that
   gets through. A case that the browser won't delete stays listed, and the page says so.
-- Deleting a case, or opening one over unsaved claims, offers Undo for ten seconds.
+- When both of a pair are paid in full, the garment test says that nothing is contested.
 
 ## How it's built
 
