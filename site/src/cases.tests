@@ -192,3 +192,12 @@ test "a save or a deletion keeps a case that this tab hasn't yet heard of" {
   tab.reload()
   expect titles(tab) == if is_saving { ["Mine", "Theirs", "One"] } else { ["Theirs"] }
 }
+
+test "a case that's saved again over damaged storage is there after a reload" {
+  tab = open_tab("/")
+  save_as(tab, "X")
+  tab.store(:local, "saved-cases", "[broken", is_heard: each(true, false))
+  save_as(tab, "X")
+  tab.reload()
+  expect titles(tab) == ["X"] and tab.stored(:local, "saved-cases.unread") == "[broken"
+}
