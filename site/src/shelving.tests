@@ -1,7 +1,9 @@
-// Plays generated sessions in two tabs, whose storage is full at times, and on a plain model of
-// what README.md says about saving, deleting and Undo.
+// Plays generated sessions in two tabs, whose storage is full or damaged at times, and on a plain
+// model of what README.md says about saving, deleting and Undo.
+import json
 import test_tabs { BrowserTab, css, open_tab, wait }
 import ./helpers { save_as }
+import ./shelf { Shelf }
 
 with test_tabs
 
@@ -10,41 +12,77 @@ type Which = Int where 0 <= it <= 1
 
 // Storage may fill up between a deletion and its Undo.
 type Deed = save(Title) | delete(u8) | delete_and_undo(pick: u8, fills_up: Bool) | reload
-data Step { which: Which, is_full: Bool, deed: Deed }
+
+// Whether the stored text is damaged just before the deed, and whether the tabs hear of that.
+type Damage = spared | heard | unheard
+
+data Step { which: Which, damage: Damage, is_full: Bool, deed: Deed }
 type Steps = List<Step> where it.size <= 8
 
-// `unwritten` has, for each tab, the cases that Undo brought back and the browser refused.
-data Model { stored: List<Text> = [], unwritten: List<List<Text>> = [[], []] }
+data Model {
+  // For each tab, the cases that were stored when it last could read them.
+  known: List<List<Text>> = [[], []],
+  // For each tab, the cases that Undo brought back and the browser refused.
+  unwritten: List<List<Text>> = [[], []],
+  // The text that's stored in place of the cases, and each such text that has been written over.
+  damage: Text? = none,
+  set_aside: List<Text> = [],
+}
+
+fn Model.stored(self) -> List<Text> {
+  if @damage is none { @known[0] } else { [] }
+}
 
 fn Model.listed(self, which: Which) -> List<Text> {
-  @unwritten[which].filter(title => not @stored.has(title)) + @stored
+  @unwritten[which].filter(title => not @known[which].has(title)) + @known[which]
+}
+
+fn Model.store(edit self, which: Which, titles: List<Text>) {
+  @known = [titles, titles]
+  @unwritten[which].clear()
+  if @damage.take() is some(text) { @set_aside.push(text) }
 }
 
 // Full storage refuses any change. Returns whether the case is now stored.
 fn Model.save(edit self, which: Which, title: Text, is_full: Bool) -> Bool {
   var wanted = @listed(which)
   if not wanted.has(title) { wanted.insert(0, title) }
-  if is_full and wanted != @stored { return false }
-  @stored = wanted
-  @unwritten[which].clear()
+  if is_full and wanted != @stored() { return false }
+  @store(which, wanted)
   true
 }
 
 // Returns whether the case has gone.
 fn Model.delete(edit self, which: Which, title: Text, is_full: Bool) -> Bool {
-  if is_full and @stored.has(title) { return false }
-  @stored.retain(other => other != title)
+  if is_full and @known[which].has(title) { return false }
   @unwritten[which].retain(other => other != title)
   if not is_full {
-    @stored = @listed(which)
-    @unwritten[which].clear()
+    @store(which, @listed(which).filter(other => other != title))
   }
 
   true
 }
 
+// What a reload would find.
+fn titles_stored(tab: BrowserTab) -> List<Text> {
+  text = tab.stored(:local, "saved-cases") else return []
+  shelf = json.try_decode<Shelf>(text) else return []
+  shelf.cases.map(case => case.title)
+}
+
+fn texts_set_aside(tab: BrowserTab) -> List<Text> {
+  keys = tab.stored_keys(:local).filter(key => key.starts_with("saved-cases.unread"))
+  keys.filter_map(key => tab.stored(:local, key))
+}
+
 fn play(step: Step, tab: BrowserTab, edit model: Model) {
-  Step { which, is_full, deed } = step
+  Step { which, damage, is_full, deed } = step
+  if damage != :spared {
+    model.damage = "[broken {model.set_aside.size}"
+    tab.set_storage_full(false)
+    tab.store(:local, "saved-cases", model.damage, is_heard: damage == :heard)
+  }
+
   listed = model.listed(which)
   tab.set_storage_full(is_full)
   match deed {
@@ -52,7 +90,7 @@ fn play(step: Step, tab: BrowserTab, edit model: Model) {
       save_as(tab, title.name)
       is_saved = model.save(which, title.name, is_full)
       expect tab.is_visible("Saved under “Your cases”.") == is_saved
-      if not is_saved { tab.click("Cancel") }
+      if is_saved { expect titles_stored(tab).has(title.name) } else { tab.click("Cancel") }
     }
     :delete(pick) | :delete_and_undo(pick, _) => if not listed.is_empty() {
       title = listed[Int(pick) % listed.size]
@@ -67,6 +105,7 @@ fn play(step: Step, tab: BrowserTab, edit model: Model) {
     }
     :reload => {
       tab.reload()
+      model.known[which] = model.stored()
       model.unwritten[which].clear()
     }
   }
@@ -84,5 +123,8 @@ test "both tabs list what's stored and can add to it, whatever was refused befor
     for which in 0..2 {
       expect tabs[which].texts(css(".saved h3")) == model.listed(which)
     }
+
+    expect titles_stored(tabs[0]) == model.stored()
+    expect texts_set_aside(tabs[0]) == model.set_aside
   }
 }
