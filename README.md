@@ -147,7 +147,8 @@ which is experimental.
 ### Checked as it runs
 
 A dispute that's read from a link or from storage is tested against the limits, and refused if it
-breaks one. A typed claim is tested against its range.
+breaks one. A typed claim is tested against its range. Each write of the saved cases is read back,
+and the page says "Saved" only if the stored text can be read and has the case.
 
 ## Other things that you'd notice
 
@@ -163,6 +164,8 @@ breaks one. A typed claim is tested against its range.
 - A case that the browser won't keep isn't listed, and the page says so. One that Undo brings back
   is listed even then, in that tab and with a notice, and is written with the tab's next save that
   gets through. A case that the browser won't delete stays listed, and the page says so.
+- If the stored cases are damaged while a tab is open, it goes on listing those that it had read, and
+  writes them back with its next save or deletion.
 - When both of a pair are paid in full, the garment test says that nothing is contested.
 
 ## How it's built

@@ -1,4 +1,5 @@
 // Opens cases, and keeps the saved ones in the browser.
+import json
 import storage
 import widgets/toasts
 import ./heading { Case }
@@ -8,7 +9,8 @@ import ./study
 const key = "saved-cases"
 
 // A slot that has failed to write keeps the change, and stops following other tabs. So the page
-// writes with one slot and reads another, which always has just what's stored.
+// writes with one slot and reads another. That has what's stored, or if that can't be read, the
+// last cases that could.
 live stored = storage.slot(key, Shelf(), on.outside_change: study.follow_saved_cases())
 live writer = storage.slot(key, Shelf(), shows_notice: false)
 
@@ -87,8 +89,11 @@ fn unshelve(case: SavedCase) -> Bool {
   claim never uses Shelf.add
 
   var shelf = newest()
-  shelf.remove(case)
-  if not write(shelf) { return false }
+  if shelf.cases.has(case) {
+    shelf.remove(case)
+    if not write(shelf) { return false }
+  }
+
   @unwritten.remove(case)
 
   // That may have made room for the unwritten cases.
@@ -103,8 +108,23 @@ fn newest() -> Shelf {
 }
 
 fn write(shelf: Shelf) -> Bool {
-  if shelf == @stored.value { return true }
-  @writer.set(shelf)
-  @stored.read_again()
-  not @writer.has_failed
+  if is_stored(shelf) { return true }
+  if @stored.is_unreadable { write_over_damage(shelf) } else { @writer.set(shelf) }
+  is_stored(shelf)
+}
+
+// Whether a reload would find just these cases.
+fn is_stored(shelf: Shelf) -> Bool { newest() == shelf and not @stored.is_unreadable }
+
+// A slot won't write the value that it last read, even if that text has been damaged since. So this
+// goes around it, and sets the damaged text aside under the keys that a slot would use.
+fn write_over_damage(shelf: Shelf) {
+  damaged = Storage.get(:local, key)
+  var aside = "{key}.unread", copies = 1
+  while Storage.get(:local, aside) is some(earlier) and earlier != damaged {
+    copies += 1
+    aside = "{key}.unread.{copies}"
+  }
+
+  if Storage.set(:local, aside, damaged) { _ = Storage.set(:local, key, json.encode(shelf)) }
 }

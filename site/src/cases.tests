@@ -201,3 +201,49 @@ test "a case that's saved again over damaged storage is there after a reload" {
   tab.reload()
   expect titles(tab) == ["X"] and tab.stored(:local, "saved-cases.unread") == "[broken"
 }
+
+test "a case that's saved again over storage that's damaged and full isn't called saved" {
+  tab = open_tab("/")
+  save_as(tab, "X")
+  wait(11s)
+  tab.store(:local, "saved-cases", "[broken")
+  tab.set_storage_full(true)
+  save_as(tab, "X")
+  expect tab.is_visible("This browser wouldn’t keep “X”, so it isn’t saved.")
+  expect not tab.is_visible("Saved under “Your cases”.")
+}
+
+test "Undo writes over damaged storage, even if its case is still listed" {
+  tab = open_tab("/")
+  save_as(tab, "X")
+  tab.click("Delete X")
+  save_as(tab, "X")
+  tab.store(:local, "saved-cases", "[broken")
+  tab.click("Undo")
+  tab.reload()
+  expect titles(tab) == ["X"]
+}
+
+test "a case that Undo couldn't write can be deleted while storage is damaged and full" {
+  tab = open_tab("/")
+  save_as(tab, "X")
+  tab.click("Delete X")
+  tab.store(:local, "saved-cases", "[broken")
+  tab.set_storage_full(true)
+  tab.click("Undo")
+  wait(1s)
+  tab.click("Delete X")
+  expect titles(tab).is_empty()
+}
+
+test "each damaged text is set aside once, and replaces none that was set aside before" {
+  tab = open_tab("/")
+  for text in ["[first", "[other", "[first"] {
+    tab.store(:local, "saved-cases", text)
+    save_as(tab, "X")
+  }
+
+  expect tab.stored_keys(:local) == ["saved-cases", "saved-cases.unread", "saved-cases.unread.2"]
+  expect tab.stored(:local, "saved-cases.unread") == "[first"
+  expect tab.stored(:local, "saved-cases.unread.2") == "[other"
+}
