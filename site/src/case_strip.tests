@@ -207,3 +207,18 @@ test "cases and links in the format that's already out there open under their ti
   expect heading(tab) == "Large" and awards_shown(tab, :talmud) == ["25", "65"]
   expect heading(open_tab("/?case={small}", browser: "friend")) == no_case
 }
+
+test "a story is true above an estate that isn't its source's" {
+  tab = open_tab("/")
+  tab.click("Open The contested garment, estate of 100")
+  enter(tab, "Estate", "140")
+  expect heading(tab)
+    == "The contested garment. "
+      + "Two hold a garment. At a worth of 100, one claims all of it, and the other half."
+  expect awards_shown(tab, :talmud) == ["95", "45"]
+  tab.click("Open Jacob’s four sons, estate of 120")
+  enter(tab, "Estate", "140")
+  expect heading(tab)
+    == "Jacob’s four sons. Four sons hold deeds to 120, 60, 40 and 30: "
+      + "all, a half, a third and a quarter of an estate of 120."
+}

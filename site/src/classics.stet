@@ -12,14 +12,15 @@ pub const all: List<Classic> = [
   Classic {
     title: "The contested garment",
     source: "Mishnah Bava Metzia 1:1",
-    story: "Two hold a garment worth 100. One claims all of it, and the other half.",
+    story: "Two hold a garment. At a worth of 100, one claims all of it, and the other half.",
     remark: "The Mishnah gives three quarters to the first, and a quarter to the second.",
     dispute: between([("“All is mine”", 100), ("“Half is mine”", 50)], 100),
   },
   Classic {
     title: "Jacob’s four sons",
     source: "Ibn Ezra, Sefer ha-Mispar",
-    story: "Four sons hold deeds to all, a half, a third and a quarter of their father’s 120.",
+    story: "Four sons hold deeds to 120, 60, 40 and 30: "
+      + "all, a half, a third and a quarter of an estate of 120.",
     remark: "The sages he quotes give Reuben 80 5/6, by a fifth rule that isn’t among these.",
     dispute: between([("Reuben", 120), ("Simeon", 60), ("Levi", 40), ("Judah", 30)], 120),
   },
