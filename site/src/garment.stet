@@ -32,6 +32,7 @@ pub data Garment {
   first: Side,
   second: Side,
   matches_awards: Bool,
+  are_paid_in_full: Bool,
 }
 
 // Pools two claimants' awards, and divides the sum between them as a garment.
@@ -58,6 +59,12 @@ pub fn pool(division: Division, one: Size, other: Size) -> Garment {
   claim result.first.share.is_ratio(doubled_share(first, second, pooled), 2 * per_zuz)
   claim result.second.share.is_ratio(doubled_share(second, first, pooled), 2 * per_zuz)
 
+  claim result.are_paid_in_full
+    == (division.parts[one] == first and division.parts[other] == second)
+
+  // That's the only way for a garment to be uncontested, so no other pair is told to halve nothing.
+  claim result.are_paid_in_full == (overlap == 0 and pooled > 0)
+
   unit = division.denominator
   whole = division.parts[one] + division.parts[other]
   to_one = max(whole - division.amounts[other] * unit, 0)
@@ -70,6 +77,7 @@ pub fn pool(division: Division, one: Size, other: Size) -> Garment {
     first: side(to_one, contested, unit),
     second: side(to_other, contested, unit),
     matches_awards: 2 * to_one + contested == 2 * division.parts[one],
+    are_paid_in_full: whole == division.amounts[one] * unit + division.amounts[other] * unit,
   }
 }
 

@@ -65,10 +65,14 @@ view Working(rule: Rule, dispute: Dispute, division: Division, pair: Pair) {
       <li>"Together they hold " <Exact number={worked.whole}/> ". That is the garment."</li>
       <Concession dispute={dispute} who={pair.one} rival={worked.second}/>
       <Concession dispute={dispute} who={pair.other} rival={worked.first}/>
-      <li>
-        "They halve the contested " <Exact number={worked.contested}/> ", and take "
-        <Exact number={worked.half_of_contested}/> " each."
-      </li>
+      if worked.are_paid_in_full {
+        <li>"Both are paid in full, so nothing is contested."</li>
+      } else {
+        <li>
+          "They halve the contested " <Exact number={worked.contested}/> ", and take "
+          <Exact number={worked.half_of_contested}/> " each."
+        </li>
+      }
     </ol>
     <p class="verdict" class.fails={not worked.matches_awards}>
       "The garment gives them "

@@ -85,3 +85,17 @@ test "each pair's button has its two seals, and a tick or a cross in the right c
     expect (tab.attribute(css("{button} .{color} path"), "d") == cross) == (color == "danger")
   }
 }
+
+test "nothing is contested when both are paid in full, but something is when only one is" {
+  tab = open_tab("/")
+  enter(tab, "Estate", "500")
+  tab.click(role(:tab, "Equal awards"))
+  expect tab.texts(css(".steps li")) == [
+    "Together they hold 300. That is the garment.",
+    "First wife claims only 100, and so concedes 200.",
+    "Second wife claims only 200, and so concedes 100.",
+    "Both are paid in full, so nothing is contested.",
+  ]
+  tab.click("A and C, changed")
+  expect tab.texts(css(".steps li")).last() == "They halve the contested 100, and take 50 each."
+}
