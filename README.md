@@ -43,6 +43,8 @@ It's written in Stet, whose pages are experimental. It has been tried only in Ch
   added or removed. So of two removals in a row, only the second can be undone.
 - Opening a case ends the offer for a removal, but not the offer for an earlier opening. Moving the
   estate or saving a case ends neither.
+- A claim that's still being typed takes effect as Undo is pressed, and so ends the offer first.
+- Undo itself counts as a change. So if two openings are on offer, undoing one ends the other.
 - None of these ends the offer for a deleted case.
 
 ## The heading above the claims

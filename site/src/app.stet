@@ -8,6 +8,7 @@ import ./comparison { Comparison }
 import ./estate_bar { EstateBar }
 import ./sources { Sources }
 import ./study
+import ./undo_offers { UndoOffers }
 import ./vessel_cards { VesselCards }
 
 // These are imported for their tasks, which start with the page.
@@ -53,6 +54,7 @@ view Page() {
     </div>
     <Casebook/>
     <Sources/>
+    <UndoOffers/>
     <toasts.ToastList/>
   </main>
 }

@@ -20,17 +20,10 @@ var unwritten = Shelf()
 pub live saved = @stored.value.joined(@unwritten).cases
 pub live is_unreadable = @stored.is_unreadable
 
-pub action open(case: Case) {
-  overlap if running
-
-  earlier = study.current
-  was_unsaved = study.named_case is none
+pub fn open(case: Case) {
   study.open(case)
   Window.focus("top")
   Window.scroll_to("top")
-  if was_unsaved and await toasts.show_with_button("This replaced your unsaved claims.", "Undo") {
-    study.restore(earlier)
-  }
 }
 
 // Returns false if the browser wouldn't keep it, in which case the student has been told so.
@@ -40,7 +33,7 @@ pub fn save(case: SavedCase) -> Bool {
     return false
   }
 
-  study.open(:saved(case))
+  study.head_with(:saved(case))
   toasts.show("Saved under “Your cases”.")
   true
 }

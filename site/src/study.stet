@@ -1,4 +1,4 @@
-// The dispute that's being studied, the case that heads it, and the ways to change them.
+// The dispute that's being studied, the case that heads it, and the ways to change them and go back.
 import widgets/toasts
 import ./address
 import ./amounts { Amount, max_claimants }
@@ -12,7 +12,22 @@ pub live current = @headed.dispute
 pub live named_case = @headed.case
 pub var is_pouring = false
 
+// An offer of Undo, which would go back to `earlier`.
+pub data Offer { key number: Int, earlier: Dispute }
+
+pub var offers: List<Offer> = []
+var offers_made = 0
+
 pub fn open(case: Case) {
+  claim @headed == Headed.opened(case)
+  claim not @is_pouring
+
+  if @named_case is none { offer_undo(@current) }
+  head_with(case)
+}
+
+// Saving calls this directly, since it neither makes an offer nor ends one.
+pub fn head_with(case: Case) {
   claim @headed == Headed.opened(case)
   claim not @is_pouring
 
@@ -20,12 +35,20 @@ pub fn open(case: Case) {
   @headed = Headed.opened(case)
 }
 
-pub fn restore(dispute: Dispute) {
-  claim @headed.dispute == dispute
-  claim not @is_pouring
+fn offer_undo(earlier: Dispute) {
+  @offers_made += 1
+  @offers.push(Offer { number: @offers_made, earlier })
+}
 
+pub fn withdraw(offer: Offer) { @offers.retain(other => other != offer) }
+
+// The press on Undo may itself have ended the offer, by entering a claim that was being typed.
+pub fn undo(offer: Offer) {
+  claim if (old @offers).has(offer) { @headed.dispute == offer.earlier and not @is_pouring }
+
+  if not @offers.has(offer) { return }
   stop_pouring()
-  @headed.revise(dispute, cases.saved)
+  change(it => it = offer.earlier)
 }
 
 // A change to the saved cases, in this tab or another, never touches the names or the figures.
@@ -38,6 +61,7 @@ pub fn follow_saved_cases() {
 fn change(make_change: fn(edit Dispute)) {
   var dispute = copy @current
   make_change(edit dispute)
+  if dispute.claimants != @current.claimants { @offers.clear() }
   @headed.revise(dispute, cases.saved)
 }
 

@@ -1,0 +1,18 @@
+// Shows each offer of Undo as a toast, for as long as the offer stands.
+import widgets/toasts
+import ./study { Offer }
+
+pub view UndoOffers() {
+  for offer in study.offers { <UndoOffer offer={offer}/> }
+}
+
+// When its offer ends this view goes, which stops the task and so takes the toast away.
+view UndoOffer(offer: Offer) {
+  task ask {
+    if await toasts.show_with_button("This replaced your unsaved claims.", "Undo") {
+      study.undo(offer)
+    }
+
+    study.withdraw(offer)
+  }
+}
