@@ -12,8 +12,10 @@ pub live current = @headed.dispute
 pub live named_case = @headed.case
 pub var is_pouring = false
 
+pub type Undoable = opening | removal(who: Size)
+
 // An offer of Undo, which would go back to `earlier`.
-pub data Offer { key number: Int, earlier: Dispute }
+pub data Offer { key number: Int, undoes: Undoable, earlier: Dispute }
 
 pub var offers: List<Offer> = []
 var offers_made = 0
@@ -22,7 +24,8 @@ pub fn open(case: Case) {
   claim @headed == Headed.opened(case)
   claim not @is_pouring
 
-  if @named_case is none { offer_undo(@current) }
+  @offers.retain(offer => offer.undoes == :opening)
+  if @named_case is none { offer_undo(:opening, @current) }
   head_with(case)
 }
 
@@ -35,9 +38,9 @@ pub fn head_with(case: Case) {
   @headed = Headed.opened(case)
 }
 
-fn offer_undo(earlier: Dispute) {
+fn offer_undo(undoes: Undoable, earlier: Dispute) {
   @offers_made += 1
-  @offers.push(Offer { number: @offers_made, earlier })
+  @offers.push(Offer { number: @offers_made, undoes, earlier })
 }
 
 pub fn withdraw(offer: Offer) { @offers.retain(other => other != offer) }
@@ -128,7 +131,9 @@ fn drop_claimant(who: Size) {
   claim not @is_pouring
 
   stop_pouring()
+  earlier = @current
   change(it => it.remove(who))
+  offer_undo(:removal(who), earlier)
 }
 
 fn tell_if_lowered(earlier_estate: Int) {

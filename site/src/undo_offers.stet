@@ -9,10 +9,14 @@ pub view UndoOffers() {
 // When its offer ends this view goes, which stops the task and so takes the toast away.
 view UndoOffer(offer: Offer) {
   task ask {
-    if await toasts.show_with_button("This replaced your unsaved claims.", "Undo") {
-      study.undo(offer)
-    }
-
+    if await toasts.show_with_button(notice(offer), "Undo") { study.undo(offer) }
     study.withdraw(offer)
+  }
+}
+
+fn notice(offer: Offer) -> Text {
+  match offer.undoes {
+    :opening => "This replaced your unsaved claims."
+    :removal(who) => "Removed {offer.earlier.name(who)}."
   }
 }

@@ -12,6 +12,10 @@ fn fields(tab: BrowserTab, label: Str) -> List<Text> {
   List.filled_by(tab.count(css(".claimant")), who => tab.value("{label} of {letter(who)}"))
 }
 
+fn removals_offered(tab: BrowserTab) -> List<Text> {
+  tab.texts(css(".toast")).filter(text => text.starts_with("Removed"))
+}
+
 test "a claim that's changed after an opening ends its offer" {
   tab = open_tab("/")
   enter(tab, "Claim of A", "150")
@@ -59,4 +63,89 @@ test "when two openings are on offer, undoing one ends the other" {
   tab.press("f8")
   tab.press("enter")
   expect not tab.is_visible("Undo") and fields(tab, "Claim") == ["150", "200", "300"]
+}
+
+test "Undo puts back a removed claimant, the estate that they brought down, and the heading" {
+  tab = open_tab("/")
+  tab.click("Open The bakery closes, estate of 60,000")
+  tab.click("Remove E")
+  expect tab.value("Estate") == "40000" and tab.is_visible("Removed Bank.")
+  expect tab.is_visible("The estate is now 40,000, which is all that is claimed.")
+  tab.click("Undo")
+  expect fields(tab, "Name") == ["Egg farm", "Apprentice", "Flour mill", "Landlord", "Bank"]
+  expect tab.value("Estate") == "60000" and tab.value("Slide the estate") == "60000"
+  expect tab.texts(css(".case-strip strong")) == ["The bakery closes."]
+  expect awards_shown(tab, :talmud) == ["1,000", "3,000", "6,666 2/3", "14,666 2/3", "34,666 2/3"]
+}
+
+test "Undo puts a claimant back in the middle, at the estate from before the removal" {
+  tab = open_tab("/")
+  tab.click("Remove B")
+  expect awards_shown(tab, :talmud) == ["50", "150"]
+  enter(tab, "Estate", "300")
+  tab.click("Undo")
+  expect tab.value("Name of B") == "Second wife" and tab.value("Estate") == "200"
+  expect awards_shown(tab, :talmud) == ["50", "75", "75"]
+}
+
+test "of two removals in a row, only the second can be undone" {
+  tab = open_tab("/")
+  tab.click(open_sons)
+  tab.click("Remove D")
+  tab.click("Remove C")
+  expect removals_offered(tab) == ["Removed Levi. Undo ×"]
+  tab.click("Undo")
+  expect fields(tab, "Name") == ["Reuben", "Simeon", "Levi"] and tab.value("Estate") == "120"
+  expect not tab.is_visible("Undo")
+}
+
+test "someone with no name goes by their letter, and can be brought back for ten seconds" {
+  tab = open_tab("/")
+  tab.click("Add a claimant")
+  tab.click("Remove D")
+  wait(9s)
+  expect tab.is_visible("Removed Claimant D.") and tab.is_visible("Undo")
+  wait(2s)
+  expect not tab.is_visible("Undo") and tab.count(css(".claimant")) == 3
+}
+
+test "Undo for a removal stops the pouring" {
+  tab = open_tab("/")
+  tab.set_frame_rate(10)
+  tab.click("Remove B")
+  tab.click("Pour")
+  wait(1s)
+  tab.click("Undo")
+  wait(1s)
+  expect tab.value("Estate") == "200" and tab.is_visible("Pour")
+}
+
+test "a claim that's typed just before a slip on Remove comes back as it was typed" {
+  tab = open_tab("/")
+  tab.resize(390, 800)
+  tab.type("Claim of B", "250")
+  tab.tap("Remove B")
+  expect fields(tab, "Claim") == ["100", "300"]
+  tab.tap("Undo")
+  expect fields(tab, "Claim") == ["100", "250", "300"]
+}
+
+test "saving leaves the offer for a removal, but opening that very case ends it" {
+  tab = open_tab("/")
+  tab.click("Remove B")
+  save_as(tab, "Two wives")
+  expect tab.is_visible("Removed Second wife.")
+  tab.click("Open Two wives, estate of 200")
+  expect not tab.is_visible("Undo")
+}
+
+test "the offer for a deleted case outlasts all that ends the others" {
+  tab = open_tab("/")
+  save_as(tab, "One")
+  tab.click("Delete One")
+  tab.click("Remove B")
+  tab.click(open_sons)
+  tab.type("Name of A", "Leah")
+  tab.click("Undo")
+  expect tab.texts(css(".saved h3")) == ["One"] and tab.value("Name of A") == "Leah"
 }
