@@ -1,7 +1,7 @@
 import json
 import test_tabs { BrowserTab, css }
 import ./amounts { Amount, Estate }
-import ./dispute { Claimant, Dispute }
+import ./dispute { Claimant, Dispute, letter }
 import ./vessels { Rule }
 
 // A dispute whose claimants have no names.
@@ -19,6 +19,21 @@ pub fn enter(tab: BrowserTab, field: Str, text: Str) {
 pub fn save_as(tab: BrowserTab, title: Str) {
   tab.click("Save case")
   enter(tab, "Title", title)
+}
+
+// What's in each claimant's "Name" or "Claim" field.
+pub fn fields(tab: BrowserTab, label: Str) -> List<Text> {
+  List.filled_by(tab.count(css(".claimant")), who => tab.value("{label} of {letter(who)}"))
+}
+
+// What each toast says before its Undo button.
+pub fn offers_shown(tab: BrowserTab) -> List<Text> {
+  var notices = List<Text>()
+  for text in tab.texts(css(".toast")) {
+    if text.cut_text(" Undo") is (notice, some(_)) { notices.push(notice) }
+  }
+
+  notices
 }
 
 pub fn awards_shown(tab: BrowserTab, rule: Rule) -> List<Text> {

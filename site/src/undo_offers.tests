@@ -1,20 +1,10 @@
 import test_tabs { BrowserTab, css, open_tab, wait }
-import ./dispute { letter }
-import ./helpers { awards_shown, enter, save_as }
+import ./helpers { awards_shown, enter, fields, offers_shown, save_as }
 
 with test_tabs
 
 const open_garment = "Open The contested garment, estate of 100"
 const open_sons = "Open Jacob’s four sons, estate of 120"
-
-// What's in each claimant's "Name" or "Claim" field.
-fn fields(tab: BrowserTab, label: Str) -> List<Text> {
-  List.filled_by(tab.count(css(".claimant")), who => tab.value("{label} of {letter(who)}"))
-}
-
-fn removals_offered(tab: BrowserTab) -> List<Text> {
-  tab.texts(css(".toast")).filter(text => text.starts_with("Removed"))
-}
 
 test "a claim that's changed after an opening ends its offer" {
   tab = open_tab("/")
@@ -93,7 +83,7 @@ test "of two removals in a row, only the second can be undone" {
   tab.click(open_sons)
   tab.click("Remove D")
   tab.click("Remove C")
-  expect removals_offered(tab) == ["Removed Levi. Undo ×"]
+  expect offers_shown(tab) == ["Removed Levi."]
   tab.click("Undo")
   expect fields(tab, "Name") == ["Reuben", "Simeon", "Levi"] and tab.value("Estate") == "120"
   expect not tab.is_visible("Undo")
