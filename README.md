@@ -98,6 +98,8 @@ The garment test (garment.stet):
 - The garment is the sum of the two awards. Each concession, the contested part, its half and both
   shares are those of the garment rule.
 - A pair passes just when those shares are their awards.
+- A pair counts as paid in full just when each gets their whole claim. Any other pair that has a
+  garment contests some of it.
 - The list of pairs has every two claimants, once. The tally of those that pass is only tested.
 
 Working out the awards, the losses, the parts, the favored, the best rules or a pair's working never
@@ -133,6 +135,13 @@ which is experimental.
   a claim, add or remove a claimant, or open a case also stop the pouring. Setting the estate keeps
   the heading, and updating the heading for the saved cases keeps the dispute. The proofs for a
   changed claim and a removed claimant stop before the notice that the estate has come down.
+- A removal leaves one offer of Undo, which holds the names, claims, order and estate from just
+  before it. Opening a case over unsaved claims adds an offer that holds them.
+- Undo for an offer that still stands gives back exactly what it holds, and stops the pouring. For
+  one that has ended, it leaves the dispute alone. It happens only after Undo was pressed.
+- Changing a name or a claim, or adding a claimant, ends every offer for an opening or a removal.
+  Opening a case ends just those for a removal. The functions that set the estate, pour, or head the
+  page with a saved case end none. That each offer's notice comes and goes with it is only tested.
 
 ### Only tested
 
@@ -142,8 +151,11 @@ which is experimental.
   aren't proved, and drawings use floats.
 - Each control calls the right function with the right values, and the page draws the case that's
   held for the heading. Generated sessions compare that with a plain model of the heading's rules.
-- Undo after opening a case, links and the browser's storage, including two tabs at once, full
-  storage and damaged data. Generated sessions compare two tabs' saved cases with a plain model.
+- The offers of Undo on the screen, their ten seconds, and pressing one straight after typing.
+  Generated sessions compare them with a plain model. After every event, the tests also check that
+  Undo for a removal would keep every name and claim that's on the page.
+- Links and the browser's storage, including two tabs at once, full storage and damaged data.
+  Generated sessions compare two tabs' saved cases, and the stored text, with a plain model.
 - The layout fits a phone, a tablet and a desk, and a button can be pressed straight after typing.
 
 ### Checked as it runs

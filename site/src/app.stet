@@ -29,6 +29,9 @@ claim before cases.undo_delete(case) {
   cases.unshelve(case) called and toasts.show_with_button(button: "Undo") returned true
 }
 
+// An opening or a removal is undone only if the student pressed Undo.
+claim before study.undo(_) { toasts.show_with_button(button: "Undo") returned true }
+
 view Page() {
   <main>
     <header class="masthead" id="top" tabindex="-1">

@@ -1,4 +1,4 @@
-// The dispute that's being studied, the case that heads it, and the ways to change them and go back.
+// The dispute that's being studied, the case that heads it, the ways to change them, and Undo.
 import widgets/toasts
 import ./address
 import ./amounts { Amount, max_claimants }
@@ -20,9 +20,19 @@ pub data Offer { key number: Int, undoes: Undoable, earlier: Dispute }
 pub var offers: List<Offer> = []
 var offers_made = 0
 
+// While a removal can be undone, Undo would keep every name and claim that's on the page.
+tested claim every offer in @offers {
+  if offer.undoes is :removal(who) {
+    offer.earlier.claimants[..who] == @current.claimants[..who]
+      and offer.earlier.claimants[who + 1..] == @current.claimants[who..]
+  }
+}
+
 pub fn open(case: Case) {
   claim @headed == Headed.opened(case)
   claim not @is_pouring
+  claim every offer in old @offers { @offers.has(offer) == (offer.undoes == :opening) }
+  claim if old @headed.case is none { @offers.last()?.earlier == old @headed.dispute }
 
   @offers.retain(offer => offer.undoes == :opening)
   if @named_case is none { offer_undo(:opening, @current) }
@@ -33,6 +43,7 @@ pub fn open(case: Case) {
 pub fn head_with(case: Case) {
   claim @headed == Headed.opened(case)
   claim not @is_pouring
+  claim @offers == old @offers
 
   stop_pouring()
   @headed = Headed.opened(case)
@@ -48,6 +59,7 @@ pub fn withdraw(offer: Offer) { @offers.retain(other => other != offer) }
 // The press on Undo may itself have ended the offer, by entering a claim that was being typed.
 pub fn undo(offer: Offer) {
   claim if (old @offers).has(offer) { @headed.dispute == offer.earlier and not @is_pouring }
+  claim if not (old @offers).has(offer) { @headed == old @headed }
 
   if not @offers.has(offer) { return }
   stop_pouring()
@@ -76,6 +88,7 @@ pub fn set_estate(estate: Int) {
   claim @headed.dispute.estate == min(max(estate, 0), @headed.dispute.total())
   claim differs_only_in_estate(old @headed, @headed)
   claim not @is_pouring
+  claim @offers == old @offers
 
   stop_pouring()
   change(it => it.set_estate(estate))
@@ -85,6 +98,7 @@ pub fn rename(who: Size, name: Str) {
   claim @headed.dispute.claimants[who].name == name
   claim @headed.dispute.amounts() == old @headed.dispute.amounts()
   claim @headed.dispute.estate == old @headed.dispute.estate
+  claim @offers.is_empty() or @headed.dispute.claimants == old @headed.dispute.claimants
 
   change(it => it.rename(who, name))
 }
@@ -101,6 +115,7 @@ fn change_amount(who: Size, amount: Amount) {
   claim @headed.dispute.amounts() == before.amounts().with_item_at(who, amount)
   claim @headed.dispute.estate == min(before.estate, @headed.dispute.total())
   claim not @is_pouring
+  claim @offers.is_empty() or @headed.dispute.claimants == before.claimants
 
   stop_pouring()
   change(it => it.set_amount(who, amount))
@@ -112,6 +127,7 @@ pub fn add_claimant() {
   claim @headed.dispute.claimants.size == min(before.claimants.size + 1, max_claimants)
   claim @headed.dispute.estate == before.estate
   claim not @is_pouring
+  claim @offers.is_empty() or @headed.dispute.claimants == before.claimants
 
   stop_pouring()
   if @current.can_add() { change(it => it.add()) }
@@ -129,6 +145,7 @@ fn drop_claimant(who: Size) {
   claim @headed.dispute.claimants == before.claimants.without(who)
   claim @headed.dispute.estate == min(before.estate, @headed.dispute.total())
   claim not @is_pouring
+  claim @offers is [offer] and offer.undoes == :removal(who) and offer.earlier == before
 
   stop_pouring()
   earlier = @current
@@ -148,6 +165,7 @@ pub fn start_pouring() {
   claim @headed.dispute.estate == if before.estate == before.total() { 0 } else { before.estate }
   claim differs_only_in_estate(old @headed, @headed)
   claim @is_pouring
+  claim @offers == old @offers
 
   if @current.estate == @current.total() { change(it => it.set_estate(0)) }
   @is_pouring = true
@@ -161,6 +179,7 @@ pub fn pour_to(level: Int) {
   claim differs_only_in_estate(old @headed, @headed)
   claim @headed.dispute.estate >= before.estate
   claim if before.estate <= level <= before.total() { @headed.dispute.estate == level }
+  claim @offers == old @offers
 
   if level > @current.estate { change(it => it.set_estate(level)) }
 }
