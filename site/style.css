@@ -68,3 +68,8 @@ main {
 }
 
 .sheet h3 { font-size: 1.2rem; overflow-wrap: anywhere }
+
+/* A long name mustn't push Undo off the screen, nor a notice that goes first move it. */
+.toasts:popover-open { display: flex; flex-direction: column; gap: 0.5rem }
+.toast { margin: 0; overflow-wrap: anywhere }
+.toast:has(button ~ button) { order: 1 }

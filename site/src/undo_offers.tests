@@ -1,5 +1,5 @@
 import test_tabs { BrowserTab, css, open_tab, wait }
-import ./helpers { awards_shown, enter, fields, offers_shown, save_as }
+import ./helpers { awards_shown, crowded_link, enter, fields, offers_shown, save_as }
 
 with test_tabs
 
@@ -138,4 +138,22 @@ test "the offer for a deleted case outlasts all that ends the others" {
   tab.type("Name of A", "Leah")
   tab.click("Undo")
   expect tab.texts(css(".saved h3")) == ["One"] and tab.value("Name of A") == "Leah"
+}
+
+test "on a phone, Undo fits beside a long name, and stays put as the estate's notice goes" {
+  set_time_limit(120s)
+  tab = open_tab(crowded_link())
+  tab.set_frame_rate(10)
+  tab.resize(360, 740)
+  enter(tab, "Estate", "4000000")
+  tab.type("Name of A", "W".repeat(30))
+  earlier = (fields(tab, "Name"), awards_shown(tab, :talmud))
+  tab.click("Remove A")
+  wait(1s)
+  button = tab.bounding_box("Undo")
+  expect tab.count(css(".toast")) == 2 and button.x + button.width <= 360.0
+  wait(6s)
+  expect tab.count(css(".toast")) == 1 and tab.bounding_box("Undo") == button
+  tab.tap("Undo")
+  expect (fields(tab, "Name"), awards_shown(tab, :talmud)) == earlier
 }
