@@ -5,8 +5,9 @@ or press Pour, and watch linked vessels fill under four rules: proportional shar
 equal losses, and Aumann and Maschler's reading of the Talmud.
 
 Below the vessels, a table says whom each rule favors, a chart follows each award as the estate
-grows, and the garment test works through the contested garment for any pair. Six cases come with
-the page. You can save your own in the browser, or copy a link to one.
+grows, and the garment test works through the contested garment for any pair. Then you can try a
+division of your own, hear who objects, and let them settle. Six cases come with the page. You can
+save your own in the browser, or copy a link to one.
 
 It's written in Stet, whose pages are experimental. It has been tried only in Chromium.
 
@@ -33,17 +34,38 @@ It's written in Stet, whose pages are experimental. It has been tried only in Ch
 - **The page offers no way to recover saved cases that can't be read.** It says that they can't. The
   next save sets their text aside in the browser, where the page never shows it.
 
+## Your own division
+
+- Each claimant has a field for a share, and an empty one counts as 0. A share is written as awards
+  are, with commas optional: 75, 1/2 or 6,666 2/3. It's shown in lowest terms. Anything else, or more
+  than the claim, is refused with the reason.
+- Until the shares add up to the estate, the section says only how far off they are. Then it runs
+  the garment test. In a pair that would change, whoever would gain objects.
+- Whenever the shares change, the pair with the largest gain is chosen, the first on a tie.
+- What must change hands is the sum of all that anyone is short of their Talmud award.
+- Settling gives the chosen pair their garment shares, and leaves the others alone.
+- The shares never need a common denominator above 1,000,000,000. A settlement or a typed share that
+  would is refused.
+- Moving the estate, renaming and saving keep the shares. A claim that's lowered below its share
+  brings the share down with it. A new claimant's field is empty, and a removed one's share goes with
+  them. Opening a case empties the fields.
+- The address and a copied link hold the shares, and a saved case doesn't. A link whose shares break
+  one of these rules is damaged.
+- On the four cards and by these fields, a figure whose denominator is above 100 also gets a decimal,
+  rounded half up to two places.
+
 ## Undo
 
-- Removing a claimant, opening a case over unsaved claims, or deleting a case offers Undo for ten
-  seconds.
-- Undo for a removal or an opening stops any pouring, and gives back the names, claims, order and
-  estate that were there just before. The heading is chosen as after any change to the claimants.
-- Those two offers end, and leave the screen, as soon as a name or a claim changes, or a claimant is
-  added or removed. So of two removals in a row, only the second can be undone.
+- Removing a claimant, opening a case over unsaved claims or over any share, or deleting a case
+  offers Undo for ten seconds.
+- Undo for a removal or an opening stops any pouring, and gives back the names, claims, order, estate
+  and shares that were there just before. The heading is chosen as after any change to the claimants.
+- Those two offers end, and leave the screen, as soon as a name, a claim or a share changes, or a
+  claimant is added or removed. So of two removals in a row, only the second can be undone.
 - Opening a case ends the offer for a removal, but not the offer for an earlier opening. Moving the
   estate or saving a case ends neither.
-- A claim that's still being typed takes effect as Undo is pressed, and so ends the offer first.
+- A claim or a share that's still being typed takes effect as Undo is pressed, and so ends the offer
+  first.
 - Undo itself counts as a change. So if two openings are on offer, undoing one ends the other.
 - None of these ends the offer for a deleted case.
 
