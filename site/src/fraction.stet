@@ -1,4 +1,4 @@
-// Exact fractions. An award is never rounded, except to draw it.
+// Exact fractions. An award is never rounded, except to draw it or to give a decimal beside it.
 
 // A fraction that isn't negative. It's kept in lowest terms, so `==` compares two by value.
 pub type Fraction { pub readonly numerator: Int, pub readonly denominator: Int }
@@ -86,6 +86,18 @@ pub fn Fraction.text(self) -> Text {
   if over == 0 { return wholes.with_commas() }
   rest = "{over.with_commas()}/{under.with_commas()}"
   if wholes == 0 { rest } else { "{wholes.with_commas()} {rest}" }
+}
+
+// The nearest number of hundredths, where a half goes up.
+fn Fraction.hundredths(self) -> i128 {
+  claim (2 * result - 1) * @denominator <= 200 * @numerator < (2 * result + 1) * @denominator
+
+  (200 * i128(@numerator) + @denominator) / (2 * i128(@denominator))
+}
+
+pub fn Fraction.decimal(self) -> Text {
+  hundredths = @hundredths()
+  "{Int(hundredths / 100).with_commas()}.{Int(hundredths % 100).zero_pad(2)}"
 }
 
 // The lemmas below are steps toward the claims about lowest terms.

@@ -8,6 +8,8 @@
 .fraction sup { top: -0.32em; bottom: auto }
 .fraction sub { bottom: -0.08em }
 
+.roughly { font: 400 0.78rem var(--font-sans); font-variant-numeric: tabular-nums; white-space: nowrap; opacity: 0.75 }
+
 .seal {
   display: inline-grid;
   flex: none;

@@ -18,6 +18,11 @@ pub view Exact(number: Fraction) {
   </span>
 }
 
+// A quiet decimal, to follow a fraction that's too fine to read. Any other number gets nothing.
+pub view Roughly(number: Fraction) {
+  if number.denominator > 100 { " " <small class="roughly">"≈ {number.decimal()}"</small> }
+}
+
 // A claimant's letter, in their color. The style sheet draws the letter.
 pub view Seal(who: Size) {
   <span class="seal who-{who}" role="img" aria-label={letter(who)}></span>

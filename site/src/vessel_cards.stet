@@ -1,8 +1,9 @@
 // The four rules side by side, each as a set of linked vessels with its awards below.
 import ./dispute { Dispute, letter }
 import ./division { Division }
+import ./fraction { Fraction }
 import ./glassware { Glassware, Rectangle, ceiling, floor, pipe }
-import ./labels { Exact, Name }
+import ./labels { Exact, Name, Roughly }
 import ./vessels { Rule }
 import ./wording
 
@@ -29,12 +30,16 @@ view Card(rule: Rule, dispute: Dispute) {
       for who in 0..@division.parts.size {
         <div>
           <dt><Name dispute={dispute} who={who}/></dt>
-          <dd><Exact number={@division.award(who)}/></dd>
+          <dd><Figure number={@division.award(who)}/></dd>
         </div>
       }
     </dl>
     <p class="reading"><Reading rule={rule} division={@division}/></p>
   </article>
+}
+
+view Figure(number: Fraction) {
+  <Exact number={number}/><Roughly number={number}/>
 }
 
 view Vessels(drawing: Glassware) {
@@ -89,22 +94,22 @@ view Reading(rule: Rule, division: Division) {
   } else {
     match rule {
       :proportional => {
-        "Everyone is paid " <Exact number={division.part_paid(largest)}/> " of their claim."
+        "Everyone is paid " <Figure number={division.part_paid(largest)}/> " of their claim."
       }
       :equal_awards => {
-        "Everyone gets " <Exact number={division.award(largest)}/>
+        "Everyone gets " <Figure number={division.award(largest)}/>
         ", or their whole claim if that is less."
       }
       :equal_losses => {
-        "Everyone loses " <Exact number={division.loss(largest)}/>
+        "Everyone loses " <Figure number={division.loss(largest)}/>
         ", or their whole claim if that is less."
       }
       :talmud if 2 * division.estate < total => {
-        "Everyone gets " <Exact number={division.award(largest)}/>
+        "Everyone gets " <Figure number={division.award(largest)}/>
         ", or half their claim if that is less."
       }
       :talmud if 2 * division.estate > total => {
-        "Everyone loses " <Exact number={division.loss(largest)}/>
+        "Everyone loses " <Figure number={division.loss(largest)}/>
         ", or half their claim if that is less."
       }
       :talmud => "Everyone gets exactly half their claim."

@@ -1,5 +1,5 @@
 import test_tabs { css, open_tab }
-import ./helpers { awards_shown, number_in, uneven_link }
+import ./helpers { awards_shown, enter, number_in, uneven_link }
 
 with test_tabs
 
@@ -49,6 +49,24 @@ test "each card reads its level rightly just below half the claims, and just abo
     "Everyone loses 2 1/2, or their whole claim if that is less.",
     "Everyone loses 4, or half their claim if that is less.",
   ]
+}
+
+test "a fine fraction gets a decimal, and stays exact" {
+  tab = open_tab("/")
+  enter(tab, "Claim of C", "301")
+  expect awards_shown(tab, :proportional)
+    == ["33 167/601 ≈ 33.28", "66 334/601 ≈ 66.56", "100 100/601 ≈ 100.17"]
+  expect tab.texts(css(".reading"))[0] == "Everyone is paid 200/601 ≈ 0.33 of their claim."
+  expect awards_shown(tab, :talmud) == ["50", "75", "75"]
+  expect tab.count(css(".roughly")) == 4
+}
+
+test "hundredths aren't fine, but anything finer is" {
+  tab = open_tab(uneven_link(1))
+  enter(tab, "Claim of A", "87")
+  expect awards_shown(tab, :proportional) == ["87/100", "9/100", "1/25"]
+  enter(tab, "Claim of A", "88")
+  expect awards_shown(tab, :proportional) == ["88/101 ≈ 0.87", "9/101 ≈ 0.09", "4/101 ≈ 0.04"]
 }
 
 // The area of a claimant's glass or water, over all its chambers.
