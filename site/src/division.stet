@@ -1,5 +1,5 @@
 // Divides an estate by a rule.
-import ./amounts { Amount, Estate, is_contested, largest_of, max_amount, max_claimants }
+import ./amounts { Amount, Estate, is_contested, largest_of, max_denominator }
 import ./fraction { Fraction }
 import ./vessels { Rule, find_level, held_at }
 
@@ -12,11 +12,20 @@ pub type Division {
 }
   claim is_contested(@amounts, @estate) and @parts.size == @amounts.size
   // It's small enough that nothing which is worked out from the awards overflows.
-  claim 0 < @denominator <= 4 * max_claimants * max_amount
+  claim 0 < @denominator <= max_denominator
   // The awards add up to the estate.
   claim @parts.sum() == @estate * @denominator
   // Nobody gets more than their claim, or has to pay.
   claim every i in 0..@parts.size { 0 <= @parts[i] <= @amounts[i] * @denominator }
+
+// A division that no rule made.
+pub fn Division.new(amounts: [Amount], estate: Estate, parts: [Int], denominator: Int) -> Division {
+  proved require is_contested(amounts, estate) and parts.size == amounts.size
+  proved require 0 < denominator <= max_denominator and parts.sum() == estate * denominator
+  proved require every i in 0..parts.size { 0 <= parts[i] <= amounts[i] * denominator }
+
+  Division { amounts, estate, parts, denominator }
+}
 
 pub fn divide(rule: Rule, amounts: [Amount], estate: Estate) -> Division {
   require is_contested(amounts, estate)

@@ -2,6 +2,8 @@ import json
 import test_tabs { BrowserTab, css }
 import ./amounts { Amount, Estate }
 import ./dispute { Claimant, Dispute, letter }
+import ./notation { read_share, write_share }
+import ./shares { Shares }
 import ./vessels { Rule }
 
 // A dispute whose claimants have no names.
@@ -9,6 +11,14 @@ pub fn dispute_of(amounts: [Amount], estate: Estate) -> Dispute {
   claimants = amounts.map(amount => Claimant { name: "", amount })
   Dispute.of(claimants, estate) else panic("the test's dispute isn't valid")
 }
+
+pub fn shares_of(amounts: [Amount], texts: [Str]) -> Shares {
+  var shares = Shares.empty(amounts)
+  for who, text in texts { shares.set(who, read_share(text)) }
+  shares
+}
+
+pub fn written(shares: Shares) -> List<Text> { shares.fields.map(write_share) }
 
 // Types in a field and presses Enter.
 pub fn enter(tab: BrowserTab, field: Str, text: Str) {

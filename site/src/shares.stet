@@ -1,0 +1,103 @@
+// The shares that a student proposes, which needn't add up to the estate yet.
+import ./amounts { Amount, Estate, is_contested, max_claimants, max_denominator }
+import ./denominators { common_denominator, is_too_fine }
+import ./division { Division }
+import ./fraction { Fraction }
+
+pub type Refusal = unreadable | over_claim | too_fine
+
+// There's a field for each claim, which is none while it's empty.
+pub type Shares { pub readonly amounts: List<Amount>, pub readonly fields: List<Fraction?> }
+  claim 2 <= @amounts.size <= max_claimants and @fields.size == @amounts.size
+  claim every who in 0..@fields.size { is_within(@fields[who], @amounts[who]) }
+  claim not is_too_fine(@fields)
+
+spec fn is_within(field: Fraction?, amount: Amount) -> Bool {
+  if field is some(share) { share.numerator <= amount * share.denominator }
+}
+
+pub fn Shares.empty(amounts: [Amount]) -> Shares {
+  require 2 <= amounts.size <= max_claimants
+  claim result.amounts == amounts and result.is_empty()
+
+  Shares { amounts, fields: List<Fraction?>.filled(amounts.size, none) }
+}
+
+pub fn Shares.awarded(division: Division) -> Shares {
+  claim result.amounts == division.amounts
+  claim every who in 0..division.parts.size { result.fields[who] == division.award(who) }
+
+  fields = List<Fraction?>.filled_by(division.parts.size, who => division.award(who))
+  Shares { amounts: division.amounts, fields }
+}
+
+// A share of 0 that was typed or filled in is still a share.
+pub fn Shares.is_empty(self) -> Bool { @fields.all(field => field is none) }
+
+pub fn Shares.set(edit self, who: Size, field: Fraction?) {
+  require who < @fields.size
+
+  spec wanted = (old @fields).with_item_at(who, field)
+  claim succeeds == (is_within(field, @amounts[who]) and not is_too_fine(wanted))
+  claim if fails { self == old self } else { @fields == wanted and @amounts == old @amounts }
+
+  if field is some(share) and share.is_more_than(Fraction(@amounts[who], 1)) {
+    fail Refusal.over_claim
+  }
+
+  var fields = copy @fields
+  fields[who] = field
+  if common_denominator(fields) is none { fail Refusal.too_fine }
+  @fields = fields
+}
+
+// A claim that's lowered below its share brings the share down with it.
+pub fn Shares.set_amount(edit self, who: Size, amount: Amount) {
+  require who < @fields.size
+  claim @amounts == (old @amounts).with_item_at(who, amount)
+  claim if is_within((old @fields)[who], amount) {
+    @fields == old @fields
+  } else {
+    @fields == (old @fields).with_item_at(who, Fraction(amount, 1))
+  }
+
+  in_full = Fraction(amount, 1)
+  if @fields[who] is some(share) and share.is_more_than(in_full) { @fields[who] = in_full }
+  @amounts[who] = amount
+}
+
+pub fn Shares.add(edit self, amount: Amount) {
+  require @fields.size < max_claimants
+  claim @amounts == old @amounts + [amount] and @fields == old @fields + [none]
+
+  @amounts.push(amount)
+  @fields.push(none)
+}
+
+pub fn Shares.remove(edit self, who: Size) {
+  require who < @fields.size and @fields.size > 2
+  claim @amounts == (old @amounts).without(who) and @fields == (old @fields).without(who)
+
+  _ = @amounts.remove(who)
+  _ = @fields.remove(who)
+}
+
+// How the shares compare with the estate. Only if they add up to it are they a division.
+pub type Balance = short(Fraction) | over(Fraction) | exact(Division)
+
+pub fn Shares.balance(self, estate: Estate) -> Balance {
+  require is_contested(@amounts, estate)
+
+  unit = common_denominator(@fields) else panic("shares are never too fine")
+  parts = @fields.map(field => parts_in(field, unit))
+  left = estate * unit - parts.sum()
+  if left > 0 { return :short(Fraction(left, unit)) }
+  if left < 0 { return :over(Fraction(-left, unit)) }
+  :exact(Division(@amounts, estate, parts, unit))
+}
+
+// A share in parts, of which `unit` make a zuz. An empty field counts as 0.
+fn parts_in(field: Fraction?, unit: Int) -> Int {
+  share = field else return 0
+  share.numerator * (unit / share.denominator)
+}
