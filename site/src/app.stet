@@ -6,6 +6,7 @@ import ./claims_editor { ClaimsEditor }
 import ./close_up { CloseUp }
 import ./comparison { Comparison }
 import ./estate_bar { EstateBar }
+import ./own_division { OwnDivision }
 import ./sources { Sources }
 import ./study
 import ./undo_offers { UndoOffers }
@@ -54,6 +55,7 @@ view Page() {
       <VesselCards dispute={study.current}/>
       <Comparison dispute={study.current}/>
       <CloseUp/>
+      <OwnDivision/>
     </div>
     <Casebook/>
     <Sources/>

@@ -26,12 +26,16 @@ pub fn enter(tab: BrowserTab, field: Str, text: Str) {
   tab.press("enter")
 }
 
+pub fn enter_shares(tab: BrowserTab, texts: [Str]) {
+  for who, text in texts { enter(tab, "Share of {letter(who)}", text) }
+}
+
 pub fn save_as(tab: BrowserTab, title: Str) {
   tab.click("Save case")
   enter(tab, "Title", title)
 }
 
-// What's in each claimant's "Name" or "Claim" field.
+// What's in each claimant's "Name", "Claim" or "Share" field.
 pub fn fields(tab: BrowserTab, label: Str) -> List<Text> {
   List.filled_by(tab.count(css(".claimant")), who => tab.value("{label} of {letter(who)}"))
 }

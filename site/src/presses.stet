@@ -14,10 +14,12 @@ task move_the_focus_at_the_click {
   document.on_click(click => button_after_number(click)?.focus(prevent_scroll: true), capture: true)
 }
 
-// The button that's pressed, if the focus is in a field that holds a valid whole number. Any other
-// text moves nothing, and is left in the usual way, so that its notice says what's wrong with it.
+// The button that's pressed, if the focus is in a field that holds a share or a valid whole number.
+// Any other text moves nothing, and is left in the usual way, so that its notice says what's wrong
+// with it.
 fn button_after_number(press: MouseEvent) -> HTMLElement? {
   field = try document.active_element?.as<HTMLInputElement>()
-  if not field.matches("[type=number]:valid") or field.value.to_int() is none { return none }
+  has_number = field.matches("[type=number]:valid") and field.value.to_int() is not none
+  if not has_number and not field.matches(".share input") { return none }
   try press.target?.as<Element>()?.closest("button")?.as<HTMLElement>()
 }

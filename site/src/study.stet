@@ -1,16 +1,24 @@
-// The dispute that's being studied, the case that heads it, the ways to change them, and Undo.
+// The dispute that's being studied, the case that heads it, the student's shares, the ways to change
+// them, and Undo.
 import widgets/toasts
 import ./address
 import ./amounts { Amount, max_claimants }
 import ./cases
 import ./classics
 import ./dispute { Dispute }
+import ./fraction { Fraction }
 import ./heading { Case, Headed }
+import ./shares { Shares }
+import ./vessels { Rule }
 
 var headed = Headed.guessed(address.linked() else classics.opening.dispute, cases.saved)
 pub live current = @headed.dispute
 pub live named_case = @headed.case
 pub var is_pouring = false
+pub var proposal = Shares.empty(@current.amounts())
+
+// The shares are held to the very claims that are on the page.
+tested claim @proposal.amounts == @current.amounts()
 
 pub type Undoable = opening | removal(who: Size)
 
@@ -37,6 +45,7 @@ pub fn open(case: Case) {
   @offers.retain(offer => offer.undoes == :opening)
   if @named_case is none { offer_undo(:opening, @current) }
   head_with(case)
+  @proposal = Shares.empty(@current.amounts())
 }
 
 // Saving calls this directly, since it neither makes an offer nor ends one.
@@ -64,6 +73,7 @@ pub fn undo(offer: Offer) {
   if not @offers.has(offer) { return }
   stop_pouring()
   change(it => it = offer.earlier)
+  @proposal = Shares.empty(@current.amounts())
 }
 
 // A change to the saved cases, in this tab or another, never touches the names or the figures.
@@ -119,6 +129,7 @@ fn change_amount(who: Size, amount: Amount) {
 
   stop_pouring()
   change(it => it.set_amount(who, amount))
+  change_shares(it => it.set_amount(who, amount))
 }
 
 pub fn add_claimant() {
@@ -130,7 +141,10 @@ pub fn add_claimant() {
   claim @offers.is_empty() or @headed.dispute.claimants == before.claimants
 
   stop_pouring()
-  if @current.can_add() { change(it => it.add()) }
+  if not @current.can_add() { return }
+  change(it => it.add())
+  newcomer = @current.claimants[@current.claimants.size - 1]
+  change_shares(it => it.add(newcomer.amount))
 }
 
 pub fn remove_claimant(who: Size) {
@@ -150,6 +164,7 @@ fn drop_claimant(who: Size) {
   stop_pouring()
   earlier = @current
   change(it => it.remove(who))
+  change_shares(it => it.remove(who))
   offer_undo(:removal(who), earlier)
 }
 
@@ -158,6 +173,21 @@ fn tell_if_lowered(earlier_estate: Int) {
     toasts.show("The estate is now {@current.estate.with_commas()}, which is all that is claimed.")
   }
 }
+
+fn change_shares<E>(make_change: fn(edit Shares) fails E) {
+  stop_pouring()
+  var changed = copy @proposal
+  make_change(edit changed)
+  @proposal = changed
+}
+
+pub fn set_share(who: Size, field: Fraction?) { change_shares(it => it.set(who, field)) }
+
+pub fn fill_shares(rule: Rule) {
+  change_shares(it => it = Shares.awarded(@current.divided_by(rule)))
+}
+
+pub fn clear_shares() { change_shares(it => it = Shares.empty(@current.amounts())) }
 
 // Pours from where the estate is now, or from empty if it's full.
 pub fn start_pouring() {

@@ -1,4 +1,5 @@
-// What the page calls each rule, and what it says about them.
+// What the page calls each rule, and what it says about them and about the limit on fractions.
+import ./amounts { max_denominator }
 import ./vessels { Rule }
 
 pub table title(rule: Rule) -> Str {
@@ -30,4 +31,9 @@ pub fn background(rule: Rule) -> Text {
         + "missing. In 1985 Robert Aumann and Michael Maschler showed that this is the only way for "
         + "every pair to divide their part as two people divide a contested garment."
   }
+}
+
+pub fn too_fine() -> Text {
+  "The fractions have grown too fine. "
+    + "The shares would need a common denominator above {max_denominator.with_commas()}."
 }

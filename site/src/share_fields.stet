@@ -1,0 +1,73 @@
+// A field for each claimant's share, and the buttons that fill and empty them.
+import widgets/toasts
+import ./dispute { letter }
+import ./fraction { Fraction }
+import ./labels { Name, Roughly }
+import ./notation { read_share, write_share }
+import ./shares { Refusal }
+import ./study
+import ./vessels { Rule }
+import ./wording
+
+pub view ShareFields() {
+  <article class="sheet">
+    <hgroup>
+      <h3>"Your shares"</h3>
+      <p>"Write each like 75, 1/2 or 6,666 2/3. An empty field counts as 0."</p>
+    </hgroup>
+    for who, field in study.proposal.fields key who { <ShareField who={who} field={field}/> }
+    <div class="fillers">
+      <span class="muted">"Fill in"</span>
+      for rule in Rule.all {
+        <button
+          class="small"
+          aria-label="Fill in {wording.title(rule)}"
+          on.click={study.fill_shares(rule)}
+        >
+          {wording.title(rule)}
+        </button>
+      }
+      <button class="ghost small" on.click={study.clear_shares()}>"Clear"</button>
+    </div>
+  </article>
+}
+
+view ShareField(who: Size, field: Fraction?) {
+  live amount = study.current.claimants[who].amount.with_commas()
+
+  fn enter(text: Str) {
+    study.set_share(who, read_share(text)) catch refusal {
+      toasts.show(
+        "Share of {letter(who)}: {reason(refusal, @amount)}",
+        kind: :warning,
+        duration: 10s,
+      )
+    }
+  }
+
+  <div class="share">
+    <label for="share-{who}">
+      <Name dispute={study.current} who={who}/> " " <small>"claims {@amount}"</small>
+    </label>
+    <input
+      id="share-{who}"
+      aria-label="Share of {letter(who)}"
+      autocomplete="off"
+      spellcheck="false"
+      value={write_share(field)}
+      on.focus={study.stop_pouring()}
+      on.change={enter(value)}
+    />
+    <span class="decimal">
+      if field is some(share) { <Roughly number={share}/> }
+    </span>
+  </div>
+}
+
+fn reason(refusal: Refusal, amount: Str) -> Text {
+  match refusal {
+    :unreadable => "Write a whole number or a fraction, like 75, 1/2 or 6,666 2/3."
+    :over_claim => "That is more than their claim of {amount}."
+    :too_fine => wording.too_fine()
+  }
+}
