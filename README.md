@@ -59,7 +59,8 @@ It's written in Stet, whose pages are experimental. It has been tried only in Ch
 - Removing a claimant, opening a case over unsaved claims or over any share, or deleting a case
   offers Undo for ten seconds.
 - Undo for a removal or an opening stops any pouring, and gives back the names, claims, order, estate
-  and shares that were there just before. The heading is chosen as after any change to the claimants.
+  and shares that were there just before. The heading is chosen as after any change to the claimants,
+  unless the case that was opened is the one that already headed the page.
 - Those two offers end, and leave the screen, as soon as a name, a claim or a share changes, or a
   claimant is added or removed. So of two removals in a row, only the second can be undone.
 - Opening a case ends the offer for a removal, but not the offer for an earlier opening. Moving the

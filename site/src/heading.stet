@@ -46,6 +46,12 @@ pub fn Headed.revise(edit self, dispute: Dispute, saved: [SavedCase]) {
   @dispute = dispute
 }
 
+pub fn Headed.choose_again(edit self, saved: [SavedCase]) {
+  claim @case == likeliest(@dispute, saved) and @dispute == old @dispute and @lost == old @lost
+
+  @case = likeliest(@dispute, saved)
+}
+
 // For when the saved cases have changed, in any tab. A heading stays for as long as its case is
 // there, unless a lost case has come back, since that heading was guessed without it.
 pub fn Headed.follow(edit self, saved: [SavedCase]) {

@@ -22,33 +22,43 @@ tested claim @proposal.amounts == @current.amounts()
 
 pub type Undoable = opening | removal(who: Size)
 
-// An offer of Undo, which would go back to `earlier`.
-pub data Offer { key number: Int, undoes: Undoable, earlier: Dispute }
+// An offer of Undo, which would go back to `earlier` and `shares`. `case` headed the page then.
+pub data Offer { key number: Int, undoes: Undoable, earlier: Dispute, shares: Shares, case: Case? }
 
 pub var offers: List<Offer> = []
 var offers_made = 0
 
-// While a removal can be undone, Undo would keep every name and claim that's on the page.
+// While a removal can be undone, Undo would keep every name, claim and share that's on the page.
 tested claim every offer in @offers {
   if offer.undoes is :removal(who) {
     offer.earlier.claimants[..who] == @current.claimants[..who]
       and offer.earlier.claimants[who + 1..] == @current.claimants[who..]
+      and offer.shares.fields[..who] == @proposal.fields[..who]
+      and offer.shares.fields[who + 1..] == @proposal.fields[who..]
   }
+}
+
+// While an opening can be undone, there's no share on the page for Undo to take away.
+tested claim every offer in @offers {
+  if offer.undoes == :opening { @proposal.is_empty() }
 }
 
 pub fn open(case: Case) {
   claim @headed == Headed.opened(case)
   claim not @is_pouring
   claim every offer in old @offers { @offers.has(offer) == (offer.undoes == :opening) }
-  claim if old @headed.case is none { @offers.last()?.earlier == old @headed.dispute }
+  claim @proposal.is_empty()
+  claim if old @headed.case is none or not old @proposal.is_empty() {
+    @offers.last()?.earlier == old @headed.dispute and @offers.last()?.shares == old @proposal
+  }
 
   @offers.retain(offer => offer.undoes == :opening)
-  if @named_case is none { offer_undo(:opening, @current) }
+  if @named_case is none or not @proposal.is_empty() { @offers.push(new_offer(:opening)) }
   head_with(case)
   @proposal = Shares.empty(@current.amounts())
 }
 
-// Saving calls this directly, since it neither makes an offer nor ends one.
+// Saving calls this directly, since it neither makes an offer nor ends one, and keeps the shares.
 pub fn head_with(case: Case) {
   claim @headed == Headed.opened(case)
   claim not @is_pouring
@@ -58,22 +68,29 @@ pub fn head_with(case: Case) {
   @headed = Headed.opened(case)
 }
 
-fn offer_undo(undoes: Undoable, earlier: Dispute) {
+// An offer to come back to what's on the page now.
+fn new_offer(undoes: Undoable) -> Offer {
   @offers_made += 1
-  @offers.push(Offer { number: @offers_made, undoes, earlier })
+  Offer { number: @offers_made, undoes, earlier: @current, shares: @proposal, case: @named_case }
 }
 
 pub fn withdraw(offer: Offer) { @offers.retain(other => other != offer) }
 
-// The press on Undo may itself have ended the offer, by entering a claim that was being typed.
+// The press on Undo may itself have ended the offer, by entering a figure that was being typed.
 pub fn undo(offer: Offer) {
-  claim if (old @offers).has(offer) { @headed.dispute == offer.earlier and not @is_pouring }
-  claim if not (old @offers).has(offer) { @headed == old @headed }
+  claim if (old @offers).has(offer) {
+    @headed.dispute == offer.earlier and @proposal == offer.shares and not @is_pouring
+  }
+
+  claim if not (old @offers).has(offer) { @headed == old @headed and @proposal == old @proposal }
 
   if not @offers.has(offer) { return }
   stop_pouring()
   change(it => it = offer.earlier)
-  @proposal = Shares.empty(@current.amounts())
+  change_shares(it => it = offer.shares)
+
+  // The case that was opened may have the very same claimants, and mustn't keep the heading for that.
+  if @named_case != offer.case { @headed.choose_again(cases.saved) }
 }
 
 // A change to the saved cases, in this tab or another, never touches the names or the figures.
@@ -162,10 +179,10 @@ fn drop_claimant(who: Size) {
   claim @offers is [offer] and offer.undoes == :removal(who) and offer.earlier == before
 
   stop_pouring()
-  earlier = @current
+  offer = new_offer(:removal(who))
   change(it => it.remove(who))
   change_shares(it => it.remove(who))
-  offer_undo(:removal(who), earlier)
+  @offers.push(offer)
 }
 
 fn tell_if_lowered(earlier_estate: Int) {
@@ -178,6 +195,7 @@ fn change_shares<E>(make_change: fn(edit Shares) fails E) {
   stop_pouring()
   var changed = copy @proposal
   make_change(edit changed)
+  if changed.fields != @proposal.fields { @offers.clear() }
   @proposal = changed
 }
 

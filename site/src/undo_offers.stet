@@ -16,7 +16,8 @@ view UndoOffer(offer: Offer) {
 
 fn notice(offer: Offer) -> Text {
   match offer.undoes {
-    :opening => "This replaced your unsaved claims."
+    :opening if offer.case is none => "This replaced your unsaved claims."
+    :opening => "This cleared your shares."
     :removal(who) => "Removed {offer.earlier.name(who)}."
   }
 }

@@ -1,5 +1,5 @@
 import test_tabs { BrowserTab, css, open_tab, wait }
-import ./helpers { awards_shown, crowded_link, enter, fields, offers_shown, save_as }
+import ./helpers { awards_shown, crowded_link, enter, enter_shares, fields, offers_shown, save_as }
 
 with test_tabs
 
@@ -156,4 +156,73 @@ test "on a phone, Undo fits beside a long name, and stays put as the estate's no
   expect tab.count(css(".toast")) == 1 and tab.bounding_box("Undo") == button
   tab.tap("Undo")
   expect (fields(tab, "Name"), awards_shown(tab, :talmud)) == earlier
+}
+
+test "Undo for a removal gives back the shares, until a share changes" {
+  tab = open_tab("/")
+  tab.click("Fill in Talmud")
+  enter(tab, "Estate", "300")
+  expect tab.is_visible("100 is still to be given out.")
+  enter(tab, "Claim of A", "30")
+  expect fields(tab, "Share") == ["30", "75", "75"]
+  tab.click("Remove B")
+  expect fields(tab, "Share") == ["30", "75"]
+  tab.click("Undo")
+  expect fields(tab, "Share") == ["30", "75", "75"]
+  wait(1s)
+  tab.click("Remove B")
+  enter_shares(tab, ["60/2", "abc"])
+  expect offers_shown(tab) == ["Removed Second wife."]
+  enter(tab, "Share of A", "20")
+  expect not tab.is_visible("Undo")
+}
+
+test "opening a case over any share offers Undo, even if that share is 0" {
+  tab = open_tab("/")
+  tab.click(open_sons)
+  expect not tab.is_visible("Undo")
+  enter(tab, "Share of C", "0")
+  tab.click(open_garment)
+  expect fields(tab, "Share") == ["", ""] and offers_shown(tab) == ["This cleared your shares."]
+
+  // Neither of these changes a share.
+  tab.click("Clear")
+  tab.click("Open The three wives, estate of 100")
+  tab.click("Undo")
+  expect fields(tab, "Share") == ["", "", "0", ""] and tab.value("Name of A") == "Reuben"
+}
+
+test "Undo for an opening over shares doesn't leave the opened case in the heading" {
+  tab = open_tab("/")
+  enter(tab, "Claim of A", "150")
+  save_as(tab, "One")
+  enter(tab, "Estate", "300")
+  save_as(tab, "Two")
+  enter(tab, "Share of A", "40")
+  tab.click("Open One, estate of 200")
+  tab.click("Undo")
+  expect tab.texts(css(".case-strip strong")) == ["Two"] and tab.value("Estate") == "300"
+}
+
+test "opening the heading's own case over shares, and undoing that, keeps the heading" {
+  tab = open_tab("/")
+  save_as(tab, "Mine")
+  enter(tab, "Share of A", "40")
+  tab.click("Open Mine, estate of 200")
+  tab.click("Undo")
+  expect tab.texts(css(".case-strip strong")) == ["Mine"] and tab.value("Share of A") == "40"
+}
+
+test "a share that's still being typed as Undo is pressed is kept" {
+  tab = open_tab("/")
+  tab.resize(390, 800)
+  tab.click("Remove B")
+  tab.type("Share of B", "1/2")
+  match each(0..3) {
+    0 => tab.click("Undo")
+    1 => tab.tap("Undo")
+    else => tab.press("f8")
+  }
+
+  expect not tab.is_visible("Undo") and fields(tab, "Share") == ["", "1/2"]
 }
