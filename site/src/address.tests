@@ -1,5 +1,5 @@
-import test_tabs { BrowserTab, open_tab, wait }
-import ./helpers { awards_shown, enter }
+import test_tabs { BrowserTab, css, open_tab, wait }
+import ./helpers { awards_shown, enter, enter_shares, fields, uneven_link }
 
 with test_tabs
 
@@ -38,6 +38,56 @@ test "a damaged link says so, and shows the opening case" {
   tab = open_tab("/?case={each("", "nonsense", too_much)}")
   expect tab.is_visible("That link’s case couldn’t be read, so here is the opening case.")
   expect awards_shown(tab, :talmud) == ["50", "75", "75"]
+}
+
+test "a copied link hands in the shares, which Undo brings back after an opening" {
+  tab = open_tab("/")
+  enter_shares(tab, ["40", "60"])
+  tab.type("Share of C", "100")
+  tab.click("Copy link")
+  teacher = open_tab("/?{(tab.copied() else "").cut('?').1 else ""}", browser: "teacher")
+  expect fields(teacher, "Share") == ["40", "60", "100"]
+  expect teacher.texts(css(".case-strip strong")) == ["The three wives."]
+  teacher.click("Open The contested garment, estate of 100")
+  expect fields(teacher, "Share") == ["", ""]
+  teacher.click("Undo")
+  expect fields(teacher, "Name") == ["First wife", "Second wife", "Third wife"]
+  expect fields(teacher, "Share") == ["40", "60", "100"]
+}
+
+test "a reload keeps fractions, zeros and empty fields, and keeps the fields cleared" {
+  tab = open_tab("/")
+  enter_shares(tab, ["0", "", "299 999,999,936/999,999,937"])
+  wait(1s)
+  tab.reload()
+  expect fields(tab, "Share") == ["0", "", "299 999,999,936/999,999,937"]
+  tab.click("Clear")
+  wait(1s)
+  tab.reload()
+  expect fields(tab, "Share") == ["", "", ""] and not tab.address().contains("shares")
+}
+
+test "a link whose shares break a rule is damaged, and an old link has none" {
+  notice = "That link’s case couldn’t be read, so here is the opening case."
+  old_tab = open_tab(uneven_link(7))
+  expect fields(old_tab, "Share") == ["", "", ""] and not old_tab.is_visible(notice)
+  sound = open_tab(uneven_link(7) + `&shares=["2","","6/4"]`)
+  expect fields(sound, "Share") == ["2", "", "1 1/2"] and not sound.is_visible(notice)
+  for shares in [
+    `["3","",""]`,
+    `["1","-1",""]`,
+    `["1","1/0",""]`,
+    `["1/999999937","1/2",""]`,
+    `["1",""]`,
+    `["1","","",""]`,
+    `["1","",""`,
+    "",
+  ] {
+    tab = open_tab("{uneven_link(7)}&shares={shares}")
+    expect tab.is_visible(notice) and fields(tab, "Share") == ["", "", ""]
+    expect fields(tab, "Claim") == ["100", "200", "300"]
+    tab.close()
+  }
 }
 
 test "a reload during a pour keeps the claim that was typed just before it" {

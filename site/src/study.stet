@@ -4,18 +4,17 @@ import widgets/toasts
 import ./address
 import ./amounts { Amount, max_claimants }
 import ./cases
-import ./classics
 import ./dispute { Dispute }
 import ./fraction { Fraction }
 import ./heading { Case, Headed }
 import ./shares { Shares }
 import ./vessels { Rule }
 
-var headed = Headed.guessed(address.linked() else classics.opening.dispute, cases.saved)
+var headed = Headed.guessed(address.start().dispute, cases.saved)
 pub live current = @headed.dispute
 pub live named_case = @headed.case
 pub var is_pouring = false
-pub var proposal = Shares.empty(@current.amounts())
+pub var proposal = address.start().shares
 
 // The shares are held to the very claims that are on the page.
 tested claim @proposal.amounts == @current.amounts()
