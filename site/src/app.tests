@@ -46,7 +46,7 @@ test "a press that follows a typed number does just what it would have done afte
     "Remove B",
     "Add a claimant",
     role(:tab, "Equal losses"),
-    css(".pair:nth-child(3)"),
+    css(".close-up .pair:nth-child(3)"),
     "Open The contested garment, estate of 100",
   ]
 

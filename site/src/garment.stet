@@ -67,8 +67,8 @@ pub fn pool(division: Division, one: Size, other: Size) -> Garment {
 
   unit = division.denominator
   whole = division.parts[one] + division.parts[other]
-  to_one = max(whole - division.amounts[other] * unit, 0)
-  to_other = max(whole - division.amounts[one] * unit, 0)
+  to_one = conceded_by(division, other, whole)
+  to_other = conceded_by(division, one, whole)
   contested = whole - to_one - to_other
   Garment {
     whole: Fraction(whole, unit),
@@ -79,6 +79,27 @@ pub fn pool(division: Division, one: Size, other: Size) -> Garment {
     matches_awards: 2 * to_one + contested == 2 * division.parts[one],
     are_paid_in_full: whole == division.amounts[one] * unit + division.amounts[other] * unit,
   }
+}
+
+fn conceded_by(division: Division, who: Size, garment: Int) -> Int {
+  max(garment - division.amounts[who] * division.denominator, 0)
+}
+
+// Twice what `one` would gain by the garment rule, in parts. It's negative if `other` would gain.
+pub fn doubled_gain(division: Division, one: Size, other: Size) -> Int {
+  require one < division.parts.size and other < division.parts.size
+  claim 2 * division.parts[one] + result == doubled_share(
+    division.amounts[one] * division.denominator,
+    division.amounts[other] * division.denominator,
+    division.parts[one] + division.parts[other],
+  )
+
+  claim never panics
+
+  whole = division.parts[one] + division.parts[other]
+  to_one = conceded_by(division, other, whole)
+  contested = whole - to_one - conceded_by(division, one, whole)
+  2 * to_one + contested - 2 * division.parts[one]
 }
 
 // The verdict never contradicts the figures beside it: a pair passes just when the shares that a

@@ -10,10 +10,28 @@ import ./wording
 
 pub view PairCheck(rule: Rule, dispute: Dispute) {
   var chosen = Pair { one: 0, other: 1 }
-  live division = dispute.divided_by(rule)
   live pairs = pairs_among(dispute.claimants.size)
-  live pair = if @pairs.has(@chosen) { @chosen } else { @pairs[0] }
-  live passes = @pairs.count(it => pool(@division, it.one, it.other).matches_awards)
+
+  <GarmentTest
+    dispute={dispute}
+    division={dispute.divided_by(rule)}
+    source="the {wording.title(rule)} rule"
+    pair={if @pairs.has(@chosen) { @chosen } else { @pairs[0] }}
+    on.choose={@chosen = value}
+  />
+}
+
+// `source` is what to call the division, and `children` goes between the pairs and the working.
+pub view GarmentTest(
+  dispute: Dispute,
+  division: Division,
+  source: Str,
+  pair: Pair,
+  on.choose: Pair,
+  children: view(),
+) {
+  live pairs = pairs_among(dispute.claimants.size)
+  live passes = @pairs.count(it => pool(division, it.one, it.other).matches_awards)
 
   <article class="sheet">
     <hgroup>
@@ -25,16 +43,12 @@ pub view PairCheck(rule: Rule, dispute: Dispute) {
     </hgroup>
     <div class="pairs" role="group" aria-label="Pairs">
       for it in @pairs key (it.one, it.other) {
-        <PairButton
-          division={@division}
-          pair={it}
-          is_chosen={it == @pair}
-          on.choose={@chosen = it}
-        />
+        <PairButton division={division} pair={it} is_chosen={it == pair} on.choose={on.choose(it)}/>
       }
       <span class="tally">"{@passes} of {@pairs.size.with_noun("pair", "pairs")} unchanged"</span>
     </div>
-    <Working rule={rule} dispute={dispute} division={@division} pair={@pair}/>
+    children()
+    <Working source={source} dispute={dispute} division={division} pair={pair}/>
   </article>
 }
 
@@ -54,7 +68,7 @@ view PairButton(division: Division, pair: Pair, is_chosen: Bool, on.choose) {
   </button>
 }
 
-view Working(rule: Rule, dispute: Dispute, division: Division, pair: Pair) {
+view Working(source: Str, dispute: Dispute, division: Division, pair: Pair) {
   worked = pool(division, pair.one, pair.other)
 
   if worked.whole.numerator == 0 {
@@ -80,9 +94,9 @@ view Working(rule: Rule, dispute: Dispute, division: Division, pair: Pair) {
       " and "
       <Exact number={worked.second.share}/>
       if worked.matches_awards {
-        ", just as the {wording.title(rule)} rule did."
+        ", just as {source} did."
       } else {
-        ", but the {wording.title(rule)} rule gave them "
+        ", but {source} gave them "
         <Exact number={division.award(pair.one)}/>
         " and "
         <Exact number={division.award(pair.other)}/> "."
@@ -104,7 +118,7 @@ view Concession(dispute: Dispute, who: Size, rival: Side) {
   </li>
 }
 
-// The garment, cut into its parts. A pin marks where the rule's own awards would cut it.
+// The garment, cut into its parts. A pin marks where the division's own awards would cut it.
 view Cloth(worked: Garment, pair: Pair, award: Fraction) {
   <figure class="garment">
     <div class="pins">

@@ -5,8 +5,11 @@ import ./address
 import ./amounts { Amount, max_claimants }
 import ./cases
 import ./dispute { Dispute }
+import ./division { Division }
 import ./fraction { Fraction }
+import ./garment { Pair }
 import ./heading { Case, Headed }
+import ./objections { loudest_pair }
 import ./shares { Shares }
 import ./vessels { Rule }
 
@@ -15,6 +18,9 @@ pub live current = @headed.dispute
 pub live named_case = @headed.case
 pub var is_pouring = false
 pub var proposal = address.start().shares
+
+// The pair that the student has chosen since the shares last changed.
+pub var chosen_pair: Pair? = none
 
 // The shares are held to the very claims that are on the page.
 tested claim @proposal.amounts == @current.amounts()
@@ -55,6 +61,7 @@ pub fn open(case: Case) {
   if @named_case is none or not @proposal.is_empty() { @offers.push(new_offer(:opening)) }
   head_with(case)
   @proposal = Shares.empty(@current.amounts())
+  @chosen_pair = none
 }
 
 // Saving calls this directly, since it neither makes an offer nor ends one, and keeps the shares.
@@ -194,7 +201,11 @@ fn change_shares<E>(make_change: fn(edit Shares) fails E) {
   stop_pouring()
   var changed = copy @proposal
   make_change(edit changed)
-  if changed.fields != @proposal.fields { @offers.clear() }
+  if changed.fields != @proposal.fields {
+    @offers.clear()
+    @chosen_pair = none
+  }
+
   @proposal = changed
 }
 
@@ -205,6 +216,11 @@ pub fn fill_shares(rule: Rule) {
 }
 
 pub fn clear_shares() { change_shares(it => it = Shares.empty(@current.amounts())) }
+
+pub fn choose_pair(pair: Pair) { @chosen_pair = pair }
+
+// The pair whose working is shown.
+pub fn heard_pair(division: Division) -> Pair { @chosen_pair else loudest_pair(division) }
 
 // Pours from where the estate is now, or from empty if it's full.
 pub fn start_pouring() {
