@@ -16,6 +16,11 @@
 .objections { display: grid; grid-row: span 2; grid-template-columns: minmax(0, 1fr) }
 .objection, .distance { font: 1.1rem/1.5 var(--font-heading) }
 
+/* Nothing that changes is above the button, which so stays put from one press to the next. */
+.hearing { display: grid; grid-template-columns: minmax(0, 1fr) auto; align-items: start; gap: 0.25rem 1rem; padding: 0.7rem 0.8rem; border-radius: 0.5rem; background: var(--paper) }
+.objection { padding-top: 0.25rem }
+.settlement { grid-column: 1 / -1; color: var(--muted-foreground); font-size: 0.9rem }
+
 /* A name in a sentence runs on as text, so that it keeps the comma or the period after it. */
 p :global(.name) { display: inline }
 p :global(.seal) { margin-inline-end: 0.35em; vertical-align: 0.1em }
@@ -26,4 +31,9 @@ p :global(.seal) { margin-inline-end: 0.35em; vertical-align: 0.1em }
 
 @media (width < 56rem) {
   .sheets { grid-template-columns: minmax(0, 1fr) }
+}
+
+@media (width < 40rem) {
+  .hearing { grid-template-columns: minmax(0, 1fr) }
+  .hearing button { order: -1 }
 }

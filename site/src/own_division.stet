@@ -46,16 +46,33 @@ view Objections(dispute: Dispute, division: Division) {
       pair={@pair}
       on.choose={study.choose_pair(value)}
     >
-      <p class="objection">
-        if @objection is some(objection) {
-          <Name dispute={dispute} who={objection.objector}/>
-          " objects, and would gain " <Exact number={objection.gain}/> "."
-        } else {
-          "Neither of these two objects."
-        }
-      </p>
+      <div class="hearing">
+        <p class="objection">
+          if @objection is some(objection) {
+            <Name dispute={dispute} who={objection.objector}/>
+            " objects, and would gain " <Exact number={objection.gain}/> "."
+          } else {
+            "Neither of these two objects."
+          }
+        </p>
+        <button class="primary" disabled={@objection is none} on.click={study.settle()}>
+          "Let them settle"
+        </button>
+        <p class="settlement" role="status"><Settlement dispute={dispute}/></p>
+      </div>
     </GarmentTest>
   </div>
+}
+
+view Settlement(dispute: Dispute) {
+  match study.settlement {
+    some(:made(met)) => {
+      <Name dispute={dispute} who={met.objector}/> " took " <Exact number={met.gain}/> " from "
+      <Name dispute={dispute} who={met.rival}/> "."
+    }
+    some(:too_fine) => <span class="danger">{wording.too_fine()}</span>
+    none => {}
+  }
 }
 
 view Findings(dispute: Dispute, division: Division) {

@@ -1,5 +1,5 @@
 import test_tabs { BrowserTab, css, open_tab }
-import ./helpers { enter, enter_shares }
+import ./helpers { crowded_link, enter, enter_shares, fields }
 
 with test_tabs
 
@@ -87,4 +87,102 @@ test "empty fields divide an empty estate" {
     "The Proportional, Equal awards, Equal losses and Talmud rules give exactly these shares.",
     "Nobody objects.",
   ]
+}
+
+const settle = "Let them settle"
+
+test "three settlements reach the Talmud's division" {
+  tab = open_tab("/")
+  enter_shares(tab, ["40", "60", "100"])
+  tab.click(settle)
+  expect fields(tab, "Share") == ["40", "80", "80"]
+  expect shown(tab, ".settlement") == ["Second wife took 20 from Third wife."]
+  expect shown(tab, ".distance") == ["To reach the Talmud’s division, 10 must change hands."]
+  tab.click(settle)
+  expect fields(tab, "Share") == ["50", "70", "80"]
+  expect shown(tab, ".settlement") == ["First wife took 10 from Second wife."]
+  expect shown(tab, ".distance") == ["To reach the Talmud’s division, 5 must change hands."]
+  tab.click(settle)
+  expect fields(tab, "Share") == ["50", "75", "75"] and tab.is_disabled(settle)
+  expect shown(tab, ".findings p")[1..]
+    == ["Only the Talmud rule gives exactly these shares.", "Nobody objects."]
+  expect tab.is_visible("Second wife took 5 from Third wife.")
+  tab.click("Fill in Proportional")
+  expect not tab.has_text(css(".hearing"), "took") and not tab.is_disabled(settle)
+}
+
+test "a tie goes to the first pair, and a settlement may bring the Talmud's division no nearer" {
+  tab = open_tab("/")
+  tab.click("Open Jacob’s four sons, estate of 120")
+  enter_shares(tab, ["80 5/6", "20 5/6", "10 5/6", "7 1/2"])
+  distance = "To reach the Talmud’s division, 25 5/6 must change hands."
+  expect shown(tab, ".tally") == ["0 of 6 pairs unchanged"] and tab.is_visible(distance)
+  expect chosen(tab) == "A and B, changed"
+    and tab.is_visible("Simeon objects, and would gain 9 1/6.")
+  choose(tab, "A and C")
+  expect tab.is_visible("Levi objects, and would gain 9 1/6.")
+  choose(tab, "C and D")
+  tab.click(settle)
+  expect fields(tab, "Share") == ["80 5/6", "20 5/6", "9 1/6", "9 1/6"] and tab.is_visible(distance)
+  expect tab.is_visible("Judah took 1 2/3 from Levi.")
+
+  // A pair that has settled has nothing more to settle, whoever else objects.
+  expect not tab.is_disabled(settle)
+  choose(tab, "C and D")
+  expect tab.is_disabled(settle)
+}
+
+test "settling stops when the fractions have grown too fine" {
+  set_time_limit(120s)
+  tab = open_tab("/")
+  enter(tab, "Estate", "100")
+  tab.click("Fill in Equal losses")
+  expect fields(tab, "Share") == ["0", "0", "100"]
+  for _ in 0..3 { tab.click(settle) }
+  expect fields(tab, "Share") == ["37 1/2", "25", "37 1/2"]
+  expect tab.is_visible("To reach the Talmud’s division, 8 1/3 must change hands.")
+  for _ in 3..31 { tab.click(settle) }
+  finest = fields(tab, "Share")
+  expect finest[0] == "33 178,956,979/536,870,912" and shown(tab, ".roughly")[0] == "≈ 33.33"
+  expect tab.has_text(css(".objection"), "objects, and would gain")
+  expect tab.has_text(css(".settlement"), "took")
+  tab.click(settle)
+  expect fields(tab, "Share") == finest
+  expect shown(tab, ".settlement") == [
+    "The fractions have grown too fine. The shares would need a common denominator above 1,000,000,000.",
+  ]
+}
+
+test "settling fills the pair's empty field and no other, and ends an offer of Undo" {
+  tab = open_tab("/")
+  tab.click("Add a claimant")
+  enter(tab, "Share of C", "200")
+  tab.click("Remove D")
+  expect tab.is_visible("Undo")
+  tab.click(settle)
+  expect fields(tab, "Share") == ["", "100", "100"] and not tab.is_visible("Undo")
+}
+
+test "a share that's being typed takes effect first, and may leave nothing to settle" {
+  tab = open_tab("/")
+  enter_shares(tab, ["40", "60", "100"])
+  tab.resize(each(360, 1280), 800)
+  tab.type("Share of A", "30")
+  tab.click(settle)
+  expect fields(tab, "Share") == ["30", "60", "100"]
+    and tab.is_visible("10 is still to be given out.")
+}
+
+test "the most crowded division fits a phone, a tablet and a desk, and its button stays put" {
+  set_time_limit(120s)
+  tab = open_tab(crowded_link())
+  tab.resize(each(360, 820, 920, 1280), 740)
+  tab.click("Fill in Proportional")
+  tab.click(settle)
+  button = tab.bounding_box(settle)
+  for _ in 0..12 { tab.click(settle) }
+  expect tab.bounding_box(settle) == button and shown(tab, ".pair").size == 28
+  for selector in ["html", ".hearing", ".findings", ".objections .sheet", "#share-0", "#share-1"] {
+    expect not tab.overflows_horizontally(css(selector))
+  }
 }

@@ -3,6 +3,7 @@ import ./amounts { Amount, Estate, is_contested, max_claimants, max_denominator 
 import ./denominators { common_denominator, is_too_fine }
 import ./division { Division }
 import ./fraction { Fraction }
+import ./garment { Pair, pool }
 
 pub type Refusal = unreadable | over_claim | too_fine
 
@@ -100,4 +101,16 @@ pub fn Shares.balance(self, estate: Estate) -> Balance {
 fn parts_in(field: Fraction?, unit: Int) -> Int {
   share = field else return 0
   share.numerator * (unit / share.denominator)
+}
+
+// Gives a pair their garment shares. `division` is the one that these shares make.
+pub fn Shares.settle(edit self, division: Division, pair: Pair) {
+  require pair.one < pair.other < @fields.size
+
+  worked = pool(division, pair.one, pair.other)
+  var fields = copy @fields
+  fields[pair.one] = worked.first.share
+  fields[pair.other] = worked.second.share
+  if common_denominator(fields) is none { fail Refusal.too_fine }
+  @fields = fields
 }

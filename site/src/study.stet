@@ -9,7 +9,7 @@ import ./division { Division }
 import ./fraction { Fraction }
 import ./garment { Pair }
 import ./heading { Case, Headed }
-import ./objections { loudest_pair }
+import ./objections { Objection, loudest_pair, objection_in }
 import ./shares { Shares }
 import ./vessels { Rule }
 
@@ -20,7 +20,12 @@ pub var is_pouring = false
 pub var proposal = address.start().shares
 
 // The pair that the student has chosen since the shares last changed.
-pub var chosen_pair: Pair? = none
+var chosen_pair: Pair? = none
+
+pub type Settlement = made(Objection) | too_fine
+
+// What came of the last press on "Let them settle", until the shares, a claim or the pair changes.
+pub var settlement: Settlement? = none
 
 // The shares are held to the very claims that are on the page.
 tested claim @proposal.amounts == @current.amounts()
@@ -61,7 +66,7 @@ pub fn open(case: Case) {
   if @named_case is none or not @proposal.is_empty() { @offers.push(new_offer(:opening)) }
   head_with(case)
   @proposal = Shares.empty(@current.amounts())
-  @chosen_pair = none
+  choose_pair(none)
 }
 
 // Saving calls this directly, since it neither makes an offer nor ends one, and keeps the shares.
@@ -206,6 +211,7 @@ fn change_shares<E>(make_change: fn(edit Shares) fails E) {
     @chosen_pair = none
   }
 
+  if changed != @proposal { @settlement = none }
   @proposal = changed
 }
 
@@ -217,10 +223,26 @@ pub fn fill_shares(rule: Rule) {
 
 pub fn clear_shares() { change_shares(it => it = Shares.empty(@current.amounts())) }
 
-pub fn choose_pair(pair: Pair) { @chosen_pair = pair }
+pub fn choose_pair(pair: Pair?) {
+  @chosen_pair = pair
+  @settlement = none
+}
 
 // The pair whose working is shown.
 pub fn heard_pair(division: Division) -> Pair { @chosen_pair else loudest_pair(division) }
+
+// The press may itself have entered a figure that was being typed, so this looks at the shares afresh.
+pub fn settle() {
+  :exact(division) = @proposal.balance(@current.estate) else return
+  pair = heard_pair(division)
+  objection = objection_in(division, pair) else return
+  change_shares(it => it.settle(division, pair)) catch _ {
+    @settlement = :too_fine
+    return
+  }
+
+  @settlement = :made(objection)
+}
 
 // Pours from where the estate is now, or from empty if it's full.
 pub fn start_pouring() {
