@@ -1,5 +1,6 @@
+import json
 import test_tabs { BrowserTab, css, open_tab }
-import ./helpers { crowded_link, enter, enter_shares, fields }
+import ./helpers { crowded_link, dispute_of, enter, enter_shares, fields }
 
 with test_tabs
 
@@ -185,4 +186,29 @@ test "the most crowded division fits a phone, a tablet and a desk, and its butto
   for selector in ["html", ".hearing", ".findings", ".objections .sheet", "#share-0", "#share-1"] {
     expect not tab.overflows_horizontally(css(selector))
   }
+}
+
+test "the largest and finest division is exact, and fits" {
+  set_time_limit(120s)
+  dispute = dispute_of([1_000_000; 8], 6_999_999)
+  tab = open_tab("/?case={json.encode(dispute)}")
+  tab.resize(each(360, 1280), 740)
+  (high, low) = ("999,999 999,999,936/999,999,937", "999,999 1/999,999,937")
+  enter_shares(tab, [high, low, "1000000", "1000000", "1000000", "1000000", "1000000"])
+  expect chosen(tab) == "C and H, changed"
+  expect tab.is_visible("To reach the Talmud’s division, 874,999 7/8 must change hands.")
+  choose(tab, "A and H")
+  expect tab.is_visible("Claimant H objects, and would gain 499,999 1,999,999,873/1,999,999,874.")
+  for selector in ["html", ".hearing", ".objections .sheet", "#share-0"] {
+    expect not tab.overflows_horizontally(css(selector))
+  }
+
+  tab.click(settle)
+  expect tab.has_text(css(".settlement"), "too fine") and tab.value("Share of A") == high
+
+  // B's share has an even numerator, so its half is no finer.
+  choose(tab, "B and H")
+  expect not tab.has_text(css(".settlement"), "too fine")
+  tab.click(settle)
+  expect tab.value("Share of H") == "499,999 499,999,969/999,999,937"
 }

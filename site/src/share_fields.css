@@ -1,5 +1,5 @@
 /* The decimal has a column of its own, so that nothing moves when it comes. */
-.share { display: grid; grid-template-columns: minmax(0, 1fr) 16rem 5.5rem; align-items: center; gap: 0.15rem 0.6rem }
+.share { display: grid; grid-template-columns: minmax(0, 1fr) 17rem 5.25rem; align-items: center; gap: 0.15rem 0.6rem }
 label { display: flex; flex-wrap: wrap; align-items: baseline; gap: 0 0.5rem; font-size: 0.95rem; font-weight: 400 }
 label small { white-space: nowrap }
 input { width: 100%; scroll-margin-top: 9rem; font: 600 1.05rem var(--font-heading); font-variant-numeric: lining-nums }

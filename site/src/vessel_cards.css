@@ -42,6 +42,7 @@ dl { display: grid; align-content: start; gap: 0.15rem; margin: 0 }
 dl div { display: flex; flex-wrap: wrap; align-items: baseline; column-gap: 0.5rem }
 dt { color: inherit; font-size: 0.9rem; font-weight: 400 }
 dd { margin: 0 0 0 auto; font: 600 1.2rem/1.35 var(--font-heading); text-align: end }
+dd :global(.exact) { white-space: normal }
 
 @media (width < 48rem) {
   .cards { grid-template-columns: repeat(2, minmax(0, 1fr)); gap: 0.5rem }
