@@ -19,16 +19,8 @@ pub fn objection_in(division: Division, pair: Pair) -> Objection? {
 // The pair with the largest gain, and the first of them on a tie.
 pub fn loudest_pair(division: Division) -> Pair {
   pairs = pairs_among(division.parts.size)
-  var loudest = pairs[0]
-  for pair in pairs {
-    if loudness(division, pair) > loudness(division, loudest) { loudest = pair }
-  }
-
-  loudest
-}
-
-fn loudness(division: Division, pair: Pair) -> Int {
-  doubled_gain(division, pair.one, pair.other).abs()
+  pairs.max_by(pair => doubled_gain(division, pair.one, pair.other).abs())
+    else panic("two claimants make a pair")
 }
 
 // The sum of all that anyone is short of their Talmud award.

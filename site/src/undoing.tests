@@ -15,32 +15,38 @@ type Step =
   | change_claim(u8)
   | retype_claim(u8)
   | move_estate(u8)
+  | change_share(u8)
+  | clear_shares
   | save
   | let_offers_lapse
 
 // So few steps take less than the ten seconds that an offer lasts.
 type Steps = List<Step> where it.size <= 8
 
-data Work { names: List<Text>, amounts: List<Int>, estate: Int }
+data Work { names: List<Text>, amounts: List<Int>, shares: List<Int?>, estate: Int }
 data Offer { notice: Text, earlier: Work }
 
 // No case is deleted here, so there's never more than one offer.
 data Model { work: Work, offer: Offer? = none }
 
 const replaced = "This replaced your unsaved claims."
+const cleared = "This cleared your shares."
 
 const sons = Work {
   names: ["Reuben", "Simeon", "Levi", "Judah"],
   amounts: [120, 60, 40, 30],
+  shares: [none, none, none, none],
   estate: 120,
 }
 
 fn play(step: Step, tab: BrowserTab, edit model: Model) {
   earlier = model.work
   size = earlier.names.size
+  has_shares = earlier.shares.any(share => share is not none)
   match step {
     :open_sons => {
-      if model.offer?.notice != replaced { model.offer = none }
+      if model.offer?.notice != replaced and model.offer?.notice != cleared { model.offer = none }
+      if has_shares { model.offer = Offer { notice: cleared, earlier } }
       if tab.is_visible("A case of your own.") { model.offer = Offer { notice: replaced, earlier } }
       tab.click("Open Jacob’s four sons, estate of 120")
       model.work = sons
@@ -50,6 +56,7 @@ fn play(step: Step, tab: BrowserTab, edit model: Model) {
       tab.click("Remove {letter(who)}")
       name = model.work.names.remove(who)
       _ = model.work.amounts.remove(who)
+      _ = model.work.shares.remove(who)
       called = if name.is_empty() { "Claimant {letter(who)}" } else { name }
       model.offer = Offer { notice: "Removed {called}.", earlier }
     }
@@ -61,6 +68,7 @@ fn play(step: Step, tab: BrowserTab, edit model: Model) {
       tab.click("Add a claimant")
       model.work.names.push("")
       model.work.amounts.push(earlier.amounts[size - 1])
+      model.work.shares.push(none)
       model.offer = none
     }
     :rename(pick) => {
@@ -73,6 +81,7 @@ fn play(step: Step, tab: BrowserTab, edit model: Model) {
       who = Int(pick) % size
       if step is :change_claim(_) {
         model.work.amounts[who] -= 1
+        model.work.shares[who] = earlier.shares[who].map(it => min(it, earlier.amounts[who] - 1))
         model.offer = none
       }
 
@@ -83,6 +92,19 @@ fn play(step: Step, tab: BrowserTab, edit model: Model) {
     :move_estate(estate) => {
       enter(tab, "Estate", "{estate}")
       model.work.estate = estate
+    }
+    // The share is nothing, the whole claim, or too much.
+    :change_share(pick) => {
+      who = Int(pick) % size
+      share = [earlier.amounts[who], 0, earlier.amounts[who] + 1][Int(pick) / size % 3]
+      enter(tab, "Share of {letter(who)}", "{2 * share}/2")
+      if share <= earlier.amounts[who] { model.work.shares[who] = share }
+      if model.work != earlier { model.offer = none }
+    }
+    :clear_shares => {
+      tab.click("Clear")
+      model.work.shares.fill(none)
+      if has_shares { model.offer = none }
     }
     :save => save_as(tab, "Kept")
     :let_offers_lapse => {
@@ -101,8 +123,8 @@ test "Undo is offered just while it would lose nothing, and gives back what was 
   tab = open_tab("/")
   var model = Model { work: sons }
 
-  // Every session starts with an offer, and ends by taking any that still stands.
-  start: List<Step> = [:open_sons, :remove(1)]
+  // Every session starts with a share and an offer, and ends by taking any that still stands.
+  start: List<Step> = [:open_sons, :change_share(2), :remove(1)]
   for step in start + steps + [:undo] {
     play(step, tab, edit model)
 
@@ -110,6 +132,7 @@ test "Undo is offered just while it would lose nothing, and gives back what was 
     wait(600ms)
     expect fields(tab, "Name") == model.work.names
     expect fields(tab, "Claim").filter_map(text => text.to_int()) == model.work.amounts
+    expect fields(tab, "Share").map(text => text.to_int()) == model.work.shares
     expect tab.value("Estate") == "{model.work.estate}"
     expect offers_shown(tab) == if model.offer is some(offer) { [offer.notice] } else { [] }
   }
