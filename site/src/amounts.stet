@@ -5,7 +5,8 @@
 pub const max_claimants = 8
 pub const max_amount = 1_000_000
 
-// The finest common denominator that any division may need. Settling could go on forever without it.
+// The finest common denominator that any division may need. Settling could go on forever without
+// it.
 pub const max_denominator = 1_000_000_000
 
 pub type Amount = Int where 1 <= it <= max_amount, "A claim is a whole number from 1 to 1,000,000."

@@ -1,5 +1,5 @@
 // Divides an estate by a rule.
-import ./amounts { Amount, Estate, is_contested, largest_of, max_denominator }
+import ./amounts { Amount, Estate, is_contested, largest_of, max_claimants, max_denominator }
 import ./fraction { Fraction }
 import ./vessels { Rule, find_level, held_at }
 
@@ -30,6 +30,9 @@ pub fn Division.new(amounts: [Amount], estate: Estate, parts: [Int], denominator
 pub fn divide(rule: Rule, amounts: [Amount], estate: Estate) -> Division {
   require is_contested(amounts, estate)
   claim result.amounts == amounts and result.estate == estate
+
+  // This is coarse enough to be multiplied by any other division's.
+  claim if rule is :talmud { result.denominator <= 4 * max_claimants }
   claim never panics
 
   largest = largest_of(amounts)

@@ -12,7 +12,7 @@ pub spec fn Fraction.is_ratio(self, over: Int, under: Int) -> Bool {
 
 pub fn Fraction.new(numerator: Int, denominator: Int) -> Fraction {
   require numerator >= 0 and denominator > 0
-  claim result.is_ratio(numerator, denominator)
+  claim result.is_ratio(numerator, denominator) and denominator % result.denominator == 0
   claim never panics
 
   common = numerator.gcd(denominator)

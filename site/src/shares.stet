@@ -1,9 +1,9 @@
 // The shares that a student proposes, which needn't add up to the estate yet.
-import ./amounts { Amount, Estate, is_contested, max_claimants, max_denominator }
-import ./denominators { common_denominator, is_too_fine }
+import ./amounts { Amount, Estate, is_contested, max_amount, max_claimants, max_denominator }
+import ./denominators { common_denominator, is_common, is_too_fine }
 import ./division { Division }
 import ./fraction { Fraction }
-import ./garment { Pair, pool }
+import ./garment { Pair, doubled_share, pool }
 
 pub type Refusal = unreadable | over_claim | too_fine
 
@@ -29,6 +29,7 @@ pub fn Shares.awarded(division: Division) -> Shares {
   claim every who in 0..division.parts.size { result.fields[who] == division.award(who) }
 
   fields = List<Fraction?>.filled_by(division.parts.size, who => division.award(who))
+  prove is_common(division.denominator, fields)
   Shares { amounts: division.amounts, fields }
 }
 
@@ -83,14 +84,51 @@ pub fn Shares.remove(edit self, who: Size) {
   _ = @fields.remove(who)
 }
 
+// Whether these shares are the awards of `division`.
+pub spec fn Shares.make(self, division: Division) -> Bool {
+  division.amounts == @amounts and every who in 0..@fields.size {
+    has_value(@fields[who], division.parts[who], division.denominator)
+  }
+}
+
+pub spec fn has_value(field: Fraction?, over: Int, under: Int) -> Bool {
+  if field is some(share) { share.is_ratio(over, under) } else { over == 0 }
+}
+
+// These two count in parts, of which `unit` make a zuz.
+pub spec fn parts_of(field: Fraction?, unit: Int) -> Int {
+  if field is some(share) { share.numerator * unit / share.denominator } else { 0 }
+}
+
+pub spec fn Shares.total_in(self, unit: Int) -> Int {
+  @fields.map(field => parts_of(field, unit)).sum()
+}
+
+pub proof fn parts_have_the_value(field: Fraction?, unit: Int) {
+  require unit > 0 and (if field is some(it) { unit % it.denominator == 0 })
+  claim has_value(field, parts_of(field, unit), unit)
+}
+
 // How the shares compare with the estate. Only if they add up to it are they a division.
 pub type Balance = short(Fraction) | over(Fraction) | exact(Division)
 
 pub fn Shares.balance(self, estate: Estate) -> Balance {
   require is_contested(@amounts, estate)
+  claim if result is :exact(division) { @make(division) and division.estate == estate }
+  claim common_denominator(@fields) is some(unit) and match result {
+    :short(gap) => gap.numerator > 0 and gap.is_ratio(estate * unit - @total_in(unit), unit)
+    :over(gap) => gap.numerator > 0 and gap.is_ratio(@total_in(unit) - estate * unit, unit)
+    :exact(_) => @total_in(unit) == estate * unit
+  }
+
+  claim never panics
 
   unit = common_denominator(@fields) else panic("shares are never too fine")
   parts = @fields.map(field => parts_in(field, unit))
+  prove every who in 0..parts.size { 0 <= parts[who] <= @amounts[who] * unit }
+  prove every part in parts { 0 <= part <= max_amount * max_denominator }
+  prove parts.size <= max_claimants
+  prove parts.sum() == @total_in(unit)
   left = estate * unit - parts.sum()
   if left > 0 { return :short(Fraction(left, unit)) }
   if left < 0 { return :over(Fraction(-left, unit)) }
@@ -99,18 +137,57 @@ pub fn Shares.balance(self, estate: Estate) -> Balance {
 
 // A share in parts, of which `unit` make a zuz. An empty field counts as 0.
 fn parts_in(field: Fraction?, unit: Int) -> Int {
+  proved require 0 < unit <= max_denominator and is_within(field, max_amount)
+  proved require if field is some(it) { unit % it.denominator == 0 }
+  claim has_value(field, result, unit) and result == parts_of(field, unit)
+  claim 0 <= result <= max_amount * max_denominator
+  claim never panics
+
   share = field else return 0
   share.numerator * (unit / share.denominator)
 }
 
-// Gives a pair their garment shares. `division` is the one that these shares make.
-pub fn Shares.settle(edit self, division: Division, pair: Pair) {
-  require pair.one < pair.other < @fields.size
+// The fields, once a pair have their garment shares and the others are left alone.
+pub spec fn Shares.settled(self, division: Division, pair: Pair) -> [Fraction?] {
+  require @make(division) and pair.one < pair.other < @fields.size
 
   worked = pool(division, pair.one, pair.other)
+  @fields.with_item_at(pair.one, worked.first.share).with_item_at(pair.other, worked.second.share)
+}
+
+pub fn Shares.settle(edit self, division: Division, pair: Pair) {
+  proved require @make(division) and pair.one < pair.other < @fields.size
+
+  spec wanted = (old self).settled(division, pair)
+  claim succeeds == not is_too_fine(wanted)
+  claim if fails { self == old self } else { @fields == wanted and @amounts == old @amounts }
+  claim never panics
+
+  worked = pool(division, pair.one, pair.other)
+  proof garment_share_is_within_the_claim(division, pair.one, pair.other, worked.first.share)
+  proof garment_share_is_within_the_claim(division, pair.other, pair.one, worked.second.share)
   var fields = copy @fields
   fields[pair.one] = worked.first.share
   fields[pair.other] = worked.second.share
   if common_denominator(fields) is none { fail Refusal.too_fine }
   @fields = fields
+}
+
+proof fn garment_share_is_within_the_claim(
+  division: Division,
+  who: Size,
+  rival: Size,
+  share: Fraction,
+) {
+  require who < division.parts.size and rival < division.parts.size
+
+  spec unit = division.denominator
+  spec pooled = division.parts[who] + division.parts[rival]
+  spec doubled = doubled_share(division.amounts[who] * unit, division.amounts[rival] * unit, pooled)
+
+  require share.is_ratio(doubled, 2 * unit)
+
+  claim is_within(share, division.amounts[who])
+
+  prove doubled <= 2 * division.amounts[who] * unit
 }

@@ -1,5 +1,5 @@
-// The dispute that's being studied, the case that heads it, the student's shares, the ways to change
-// them, and Undo.
+// The dispute that's being studied, the case that heads it, the student's shares, the ways to
+// change them, and Undo.
 import widgets/toasts
 import ./address
 import ./amounts { Amount, max_claimants }
@@ -57,7 +57,7 @@ pub fn open(case: Case) {
   claim @headed == Headed.opened(case)
   claim not @is_pouring
   claim every offer in old @offers { @offers.has(offer) == (offer.undoes == :opening) }
-  claim @proposal.is_empty()
+  claim @proposal.is_empty() and @proposal.amounts == @headed.dispute.amounts()
   claim if old @headed.case is none or not old @proposal.is_empty() {
     @offers.last()?.earlier == old @headed.dispute and @offers.last()?.shares == old @proposal
   }
@@ -73,7 +73,7 @@ pub fn open(case: Case) {
 pub fn head_with(case: Case) {
   claim @headed == Headed.opened(case)
   claim not @is_pouring
-  claim @offers == old @offers
+  claim @offers == old @offers and @proposal == old @proposal
 
   stop_pouring()
   @headed = Headed.opened(case)
@@ -100,7 +100,7 @@ pub fn undo(offer: Offer) {
   change(it => it = offer.earlier)
   change_shares(it => it = offer.shares)
 
-  // The case that was opened may have the very same claimants, and mustn't keep the heading for that.
+  // A case that was opened over shares may have the very same claimants as the one that's back.
   if @named_case != offer.case { @headed.choose_again(cases.saved) }
 }
 
@@ -126,7 +126,7 @@ pub fn set_estate(estate: Int) {
   claim @headed.dispute.estate == min(max(estate, 0), @headed.dispute.total())
   claim differs_only_in_estate(old @headed, @headed)
   claim not @is_pouring
-  claim @offers == old @offers
+  claim @offers == old @offers and @proposal == old @proposal
 
   stop_pouring()
   change(it => it.set_estate(estate))
@@ -137,6 +137,7 @@ pub fn rename(who: Size, name: Str) {
   claim @headed.dispute.amounts() == old @headed.dispute.amounts()
   claim @headed.dispute.estate == old @headed.dispute.estate
   claim @offers.is_empty() or @headed.dispute.claimants == old @headed.dispute.claimants
+  claim @proposal == old @proposal
 
   change(it => it.rename(who, name))
 }
@@ -154,6 +155,7 @@ fn change_amount(who: Size, amount: Amount) {
   claim @headed.dispute.estate == min(before.estate, @headed.dispute.total())
   claim not @is_pouring
   claim @offers.is_empty() or @headed.dispute.claimants == before.claimants
+  claim @proposal.amounts == (old @proposal.amounts).with_item_at(who, amount)
 
   stop_pouring()
   change(it => it.set_amount(who, amount))
@@ -188,11 +190,18 @@ fn drop_claimant(who: Size) {
   claim @headed.dispute.estate == min(before.estate, @headed.dispute.total())
   claim not @is_pouring
   claim @offers is [offer] and offer.undoes == :removal(who) and offer.earlier == before
+  claim @offers[0].shares == old @proposal
+  claim @proposal.fields == (old @proposal.fields).without(who)
 
   stop_pouring()
   offer = new_offer(:removal(who))
   change(it => it.remove(who))
+  prove @headed.dispute.claimants == before.claimants.without(who)
+  prove @headed.dispute.estate == min(before.estate, @headed.dispute.total())
+  spec headed_then = @headed
   change_shares(it => it.remove(who))
+  prove @headed == headed_then
+  prove @proposal.fields == (old @proposal.fields).without(who)
   @offers.push(offer)
 }
 
@@ -215,13 +224,35 @@ fn change_shares<E>(make_change: fn(edit Shares) fails E) {
   @proposal = changed
 }
 
-pub fn set_share(who: Size, field: Fraction?) { change_shares(it => it.set(who, field)) }
+// Changing the shares never changes a name, a claim, the estate or the heading. It ends every
+// offer.
+pub fn set_share(who: Size, field: Fraction?) {
+  claim @headed == old @headed and not @is_pouring
+  claim @offers.is_empty() or @proposal.fields == old @proposal.fields
+  claim if fails {
+    @proposal == old @proposal and @offers == old @offers
+  } else {
+    @proposal.fields == (old @proposal.fields).with_item_at(who, field)
+  }
+
+  change_shares(it => it.set(who, field))
+}
 
 pub fn fill_shares(rule: Rule) {
+  claim @headed == old @headed and not @is_pouring
+  claim @offers.is_empty() or @proposal.fields == old @proposal.fields
+  claim @proposal == Shares.awarded(@headed.dispute.divided_by(rule))
+
   change_shares(it => it = Shares.awarded(@current.divided_by(rule)))
 }
 
-pub fn clear_shares() { change_shares(it => it = Shares.empty(@current.amounts())) }
+pub fn clear_shares() {
+  claim @headed == old @headed and not @is_pouring
+  claim @offers.is_empty() or @proposal.fields == old @proposal.fields
+  claim @proposal.is_empty()
+
+  change_shares(it => it = Shares.empty(@current.amounts()))
+}
 
 pub fn choose_pair(pair: Pair?) {
   @chosen_pair = pair
@@ -231,8 +262,12 @@ pub fn choose_pair(pair: Pair?) {
 // The pair whose working is shown.
 pub fn heard_pair(division: Division) -> Pair { @chosen_pair else loudest_pair(division) }
 
-// The press may itself have entered a figure that was being typed, so this looks at the shares afresh.
+// The press may itself have entered a figure that was being typed, so this looks at the shares
+// afresh.
 pub fn settle() {
+  claim @headed == old @headed
+  claim @proposal.fields == old @proposal.fields or (@offers.is_empty() and not @is_pouring)
+
   :exact(division) = @proposal.balance(@current.estate) else return
   pair = heard_pair(division)
   objection = objection_in(division, pair) else return
@@ -250,7 +285,7 @@ pub fn start_pouring() {
   claim @headed.dispute.estate == if before.estate == before.total() { 0 } else { before.estate }
   claim differs_only_in_estate(old @headed, @headed)
   claim @is_pouring
-  claim @offers == old @offers
+  claim @offers == old @offers and @proposal == old @proposal
 
   if @current.estate == @current.total() { change(it => it.set_estate(0)) }
   @is_pouring = true
@@ -264,7 +299,7 @@ pub fn pour_to(level: Int) {
   claim differs_only_in_estate(old @headed, @headed)
   claim @headed.dispute.estate >= before.estate
   claim if before.estate <= level <= before.total() { @headed.dispute.estate == level }
-  claim @offers == old @offers
+  claim @offers == old @offers and @proposal == old @proposal
 
   if level > @current.estate { change(it => it.set_estate(level)) }
 }
