@@ -49,6 +49,7 @@ proof fn least_common_multiple(one: Int, other: Int) {
   }
 }
 
+// `one / other` is also `by_other / by_one`, and a fraction has only one form in lowest terms.
 proof fn divides_every_multiple(one: Int, other: Int, multiple: Int) {
   require 1 <= one <= max_denominator and 1 <= other <= max_denominator
   require 1 <= multiple <= max_denominator and multiple % one == 0 and multiple % other == 0
@@ -59,5 +60,4 @@ proof fn divides_every_multiple(one: Int, other: Int, multiple: Int) {
   spec same = Fraction(by_other, by_one)
   fraction.compare_as_ratios(reduced, one, other, same, by_other, by_one)
   prove one / one.gcd(other) == by_other / by_other.gcd(by_one)
-  prove multiple == one / one.gcd(other) * other * by_other.gcd(by_one)
 }

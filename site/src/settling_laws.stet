@@ -93,7 +93,6 @@ pub proof fn settling_never_sets_back(
   }
 
   if after.balance(division.estate) is :exact(settled) {
-    parts_after_settling(before, division, pair, settled.parts, settled.denominator)
     a_settled_pair_passes(division, pair, settled)
     spec talmud = divide(:talmud, division.amounts, division.estate)
     laws.every_pair_shares_a_garment(division.amounts, division.estate, pair.one, pair.other)
@@ -134,13 +133,6 @@ proof fn passes_in_finer_parts(division: Division, one: Size, other: Size, facto
   claim keeps_garment_rule(division, one, other)
     == (2 * own
       == doubled_share(division.amounts[one] * unit, division.amounts[other] * unit, own + rival))
-
-  in_finer_parts(
-    division.amounts[one] * division.denominator,
-    division.amounts[other] * division.denominator,
-    division.parts[one] + division.parts[other],
-    factor,
-  )
 }
 
 proof fn equal_awards_pass_alike(division: Division, rival: Division, one: Size, other: Size) {
@@ -233,7 +225,6 @@ proof fn the_total_is_kept(division: Division, pair: Pair, parts: [Int], unit: I
   claim parts.sum() == division.estate * unit
 
   sums_outside_a_pair(parts, division.denominator, division.parts, unit, pair)
-  prove parts.sum() * division.denominator == division.estate * unit * division.denominator
 }
 
 proof fn a_settled_pair_passes(division: Division, pair: Pair, settled: Division) {
