@@ -1,6 +1,6 @@
 import json
 import test_tabs { BrowserTab, css, open_tab }
-import ./helpers { crowded_link, dispute_of, enter, enter_shares, fields }
+import ./helpers { crowded_link, dispute_of, enter, enter_shares, fields, save_as }
 
 with test_tabs
 
@@ -211,4 +211,33 @@ test "the largest and finest division is exact, and fits" {
   expect not tab.has_text(css(".settlement"), "too fine")
   tab.click(settle)
   expect tab.value("Share of H") == "499,999 499,999,969/999,999,937"
+}
+
+test "a button below the section can be pressed straight after typing the share that completes it" {
+  tab = open_tab("/")
+  is_phone = each(true, false)
+  tab.resize(if is_phone { 360 } else { 1280 }, 1600)
+  enter_shares(tab, ["40", "60"])
+  open = "Open The three wives, estate of 100"
+  tab.hover(open)
+  tab.type("Share of C", "100")
+  if is_phone { tab.tap(open) } else { tab.click(open) }
+  expect tab.value("Estate") == "100" and fields(tab, "Share") == ["", "", ""]
+  tab.click("Undo")
+  expect fields(tab, "Share") == ["40", "60", "100"]
+}
+
+test "working on the shares leaves the case, its heading and the saved cases alone" {
+  tab = open_tab("/")
+  save_as(tab, "Mine")
+  stored = tab.stored(:local, "saved-cases")
+  tab.click("Fill in Equal losses")
+  tab.click(settle)
+  enter(tab, "Share of A", "7 1/7")
+  expect tab.texts(css(".case-strip strong")) == ["Mine"] and tab.value("Estate") == "200"
+  expect fields(tab, "Claim") == ["100", "200", "300"]
+
+  // A saved case holds no shares, so this is the very same case.
+  save_as(tab, "Mine")
+  expect tab.stored(:local, "saved-cases") == stored and tab.value("Share of A") == "7 1/7"
 }
