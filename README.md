@@ -54,6 +54,16 @@ It's written in Stet, whose pages are experimental. It has been tried only in Ch
 - On the four cards and by these fields, a figure whose denominator is above 100 also gets a decimal,
   rounded half up to two places.
 
+The ticket left these open, and the page does them this way:
+
+- A 0 that's typed or filled in is a share. So it ends an offer of Undo, and opening a case over it
+  makes one. Entering the share that a field already has changes nothing.
+- Commas have to be where an award has them, so 12,5 and 0,500 are refused. 1 5/4 is taken as 2 1/4.
+- A pair that the student chose stays chosen when the estate, a name or a claim changes, so long as
+  no share does. Until they choose, the largest gain is followed.
+- What a settlement did stays on the page until the shares, a claim or the chosen pair changes.
+- The sentence under a card's vessels gets a decimal too. The section's own sentences don't.
+
 ## Undo
 
 - Removing a claimant, opening a case over unsaved claims or over any share, or deleting a case
@@ -128,6 +138,26 @@ The garment test (garment.stet):
 Working out the awards, the losses, the parts, the favored, the best rules or a pair's working never
 overflows or panics.
 
+A student's division (shares.stet, denominators.stet, objections.stet and settling_laws.stet):
+
+- Shares are exact fractions, each within its claim, with a common denominator of no more than
+  1,000,000,000. A share or a settlement is refused just when it would break that, and then changes
+  nothing. Reading a share's text, and which reason is given, are only tested.
+- The shares count as a division just when they add up to the estate. Otherwise the gap is exact.
+- A pair has an objection just when the garment rule would change their shares. It's made by the one
+  who would gain, and is for that gain. No pair has a larger gain than the one that's chosen first.
+  Which of a tie that is, is only tested.
+- Nobody objects just when the shares are the Talmud's awards, and just then nothing must change
+  hands. What must change hands is the sum of all that anyone is short of their Talmud award.
+- The rules that are said to give the shares are just those whose awards they are.
+- Settling gives a pair their garment shares, and leaves the others alone. The shares then still add
+  up to the estate, that pair has no objection, and no more must change hands than before.
+- Lowering a claim below its share brings just that share down. Adding or removing a claimant leaves
+  the other shares alone.
+- The claims above on favor and the garment test hold for a student's division too.
+- Working out the gap, an objection, a settlement or what must change hands never overflows or panics.
+- A decimal's number of hundredths is rounded half up. Writing it out is only tested.
+
 The cases (dispute.stet, shelf.stet and heading.stet):
 
 - A dispute has 2 to 8 claimants, and an estate that's no more than they claim. Renaming a claimant,
@@ -158,8 +188,13 @@ which is experimental.
   a claim, add or remove a claimant, or open a case also stop the pouring. Setting the estate keeps
   the heading, and updating the heading for the saved cases keeps the dispute. The proofs for a
   changed claim and a removed claimant stop before the notice that the estate has come down.
-- A removal leaves one offer of Undo, which holds the names, claims, order and estate from just
-  before it. Opening a case over unsaved claims adds an offer that holds them.
+- Entering a share, filling or clearing the fields, and settling never change a name, a claim, the
+  estate or the heading, or write to storage. If they change a share, they stop the pouring and end
+  every offer for an opening or a removal. That it's the chosen pair who settle is only tested.
+- The functions that set the estate, pour, rename, or head the page with a saved case keep the shares.
+  Opening a case empties the fields.
+- A removal leaves one offer of Undo, which holds the names, claims, order, estate and shares from
+  just before it. Opening a case over unsaved claims, or over any share, adds an offer that holds them.
 - Undo for an offer that still stands gives back exactly what it holds, and stops the pouring. For
   one that has ended, it leaves the dispute alone. It happens only after Undo was pressed.
 - Changing a name or a claim, or adding a claimant, ends every offer for an opening or a removal.
@@ -176,7 +211,10 @@ which is experimental.
   held for the heading. Generated sessions compare that with a plain model of the heading's rules.
 - The offers of Undo on the screen, their ten seconds, and pressing one straight after typing.
   Generated sessions compare them with a plain model. After every event, the tests also check that
-  Undo for a removal would keep every name and claim that's on the page.
+  Undo for a removal would keep every name, claim and share that's on the page, that there's no
+  share while an opening can be undone, and that the shares are held to the claims on the page.
+- Objections, the pair that's chosen first, settlements and what must change hands also match a plain
+  model, which has the garment rule in another form.
 - Links and the browser's storage, including two tabs at once, full storage and damaged data.
   Generated sessions compare two tabs' saved cases, and the stored text, with a plain model.
 - The layout fits a phone, a tablet and a desk, and a button can be pressed straight after typing.
@@ -184,19 +222,20 @@ which is experimental.
 ### Checked as it runs
 
 A dispute that's read from a link or from storage is tested against the limits, and refused if it
-breaks one. A typed claim is tested against its range. Each write of the saved cases is read back,
-and the page says "Saved" only if the stored text can be read and has the case.
+breaks one. A link's shares go through the same function as typed ones. A typed claim is tested
+against its range. Each write of the saved cases is read back, and the page says "Saved" only if the
+stored text can be read and has the case.
 
 ## Other things that you'd notice
 
 - An estate that's typed larger than all the claims becomes their total. If the claims fall below
   the estate, it comes down with them and the page says so.
-- A typed number takes effect at Enter, or on leaving its field. If you leave it by pressing a
-  button, that's as the press ends, so the button doesn't move away meanwhile.
+- A typed number or share takes effect at Enter, or on leaving its field. If you leave it by pressing
+  a button, that's as the press ends, so the button doesn't move away meanwhile.
 - Pouring stops when you change a figure or go into its field, open a case, begin to save one or
   copy a link.
-- The address holds the case, at most half a second behind, so a reload keeps it. A damaged link
-  gives the opening case and a notice.
+- The address holds the case and the shares, at most half a second behind, so a reload keeps them. A
+  damaged link gives the opening case and a notice.
 - Saving never replaces a case, even one with the same title. The very same case is kept only once.
 - A case that the browser won't keep isn't listed, and the page says so. One that Undo brings back
   is listed even then, in that tab and with a notice, and is written with the tab's next save that
@@ -214,7 +253,8 @@ All the files are in site/src.
 | | Files |
 |-|-|
 | The rules, with no vars or views | amounts, fraction, vessels, division, garment, laws, favor, dispute, shelf, heading |
-| Geometry and words | glassware, growth, wording, classics |
+| The same, for a student's division | denominators, shares, objections, settling_laws |
+| Geometry and words | glassware, growth, wording, notation, classics |
 | State | study, pouring, cases, address, presses |
 | Views | app and the rest, most with a style sheet beside them |
 
