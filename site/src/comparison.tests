@@ -36,9 +36,18 @@ test "a part of a claim is only ever given as a true fraction" (one: Amount, oth
     pieces = tab.texts(css("main")).join("").split_text(" of their claim").list()
     expect (pieces.size > 1) == is_partial
     for piece in pieces[..pieces.size - 1] {
-      figure = (piece.cut_last(' ').1 else piece).replace(",", "")
+      // On a card, a fine fraction is followed by its decimal.
+      (words, last) = piece.cut_last(' ')
+      exact = words.strip_suffix(" ≈") else piece
+      figure = (exact.cut_last(' ').1 else exact).replace(",", "")
       (over, under) = figure.cut('/')
       expect (over.to_int() else 0) * total == estate * (under?.to_int() else 0) and figure.has('/')
+      is_due = exact.replace(",", "").ends_with("Everyone is paid {figure}")
+        and total / total.gcd(estate) > 100
+      expect (exact != piece) == is_due
+      if is_due {
+        expect ((last?.to_float() else -1.0) - F64(estate) / F64(total)).abs() < 0.005001
+      }
     }
   }
 }

@@ -69,6 +69,12 @@ test "hundredths aren't fine, but anything finer is" {
   expect awards_shown(tab, :proportional) == ["88/101 ≈ 0.87", "9/101 ≈ 0.09", "4/101 ≈ 0.04"]
 }
 
+test "a part of a claim that rounds to 1.00 is still given as its true fraction" {
+  tab = open_tab("/")
+  tab.type("Slide the estate", "599")
+  expect tab.texts(css(".reading"))[0] == "Everyone is paid 599/600 ≈ 1.00 of their claim."
+}
+
 // The area of a claimant's glass or water, over all its chambers.
 fn area(tab: test_tabs.BrowserTab, rule: Rule, who: Int, kind: Str) -> F64 {
   var total = 0.0
