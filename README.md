@@ -33,6 +33,35 @@ It's written in Stet, whose pages are experimental. It has been tried only in Ch
 - **A deleted case that Undo brings back goes first,** and counts as the newest.
 - **The page offers no way to recover saved cases that can't be read.** It says that they can't. The
   next save sets their text aside in the browser, where the page never shows it.
+- **A decimal may round to a whole,** as in "599/600 ≈ 1.00".
+
+## Whole coins
+
+- While the switch "Whole coins" is on, each of the four cards gives its awards in whole coins, and
+  pays out exactly the estate.
+- Each exact award is rounded to the nearest coin, and a half up. A card that would then pay out too
+  much or too little is adjusted by as few coins as it takes. Of two claimants with the same exact
+  award, the one listed first never gets fewer coins.
+- Where the coins differ from the exact award, that stays beside them in parentheses, with no decimal.
+  Everything else on the page goes by the exact awards, including the sentence under each card.
+- The switch is off on a fresh page and after a reload, and no link or saved case holds it. Nothing
+  else turns it on or off.
+- It changes no name, claim, estate, share, heading or saved case, ends no offer of Undo, and doesn't
+  stop the pouring.
+
+**Whose award is adjusted** was left open, and goes by the water. A claimant's next coin comes due
+when their vessel holds half of it. A card that's short pays the coins that would come due next if
+the water rose. A card that's over takes back those that came due last. Of coins that come due
+together, the first listed is paid first. For proportional shares, that's the method of Webster and
+Sainte-Laguë.
+
+This keeps the rule that a larger estate never reduces anyone's award, so nobody hands a coin back as
+the estate pours. Going by the largest remainders would break it. On claims of 6, 6 and 2, the third
+would get 2 coins from an estate of 10, and only 1 from an estate of 11.
+
+The price is that an award can be a coin or more from the exact one, mostly where one large claim
+faces several small ones. On claims of 25, 75 and 300 and an estate of 150, the Talmud's 12 1/2,
+37 1/2 and 100 are paid as 13, 38 and 99. With this rounding, no choice could always avoid both.
 
 ## Your own division
 
@@ -52,9 +81,9 @@ It's written in Stet, whose pages are experimental. It has been tried only in Ch
 - The address and a copied link hold the shares, and a saved case doesn't. A link whose shares break
   one of these rules is damaged.
 - On the four cards and by these fields, a figure whose denominator is above 100 also gets a decimal,
-  rounded half up to two places.
+  rounded half up to two places. An exact award that stands beside whole coins doesn't.
 
-The ticket left these open, and the page does them this way:
+The ticket left these open, and the owner has since let them stand:
 
 - A 0 that's typed or filled in is a share. So it ends an offer of Undo, and opening a case over it
   makes one. Entering the share that a field already has changes nothing.
