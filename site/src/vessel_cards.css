@@ -1,3 +1,7 @@
+.coin-switch { display: flex; align-items: center; gap: 0.5rem; width: fit-content; margin: 0 0 0.25rem auto; padding-block: 0.25rem }
+/* When it gets the focus, it has to clear the estate's bar. */
+.coin-switch input { scroll-margin-top: 7.5rem }
+
 .cards {
   display: grid;
   grid-template-columns: repeat(4, minmax(0, 1fr));
@@ -43,6 +47,10 @@ dl div { display: flex; flex-wrap: wrap; align-items: baseline; column-gap: 0.5r
 dt { color: inherit; font-size: 0.9rem; font-weight: 400 }
 dd { margin: 0 0 0 auto; font: 600 1.2rem/1.35 var(--font-heading); text-align: end }
 dd :global(.exact) { white-space: normal }
+
+/* The coins keep to one column, and an exact award with no room beside them goes below. */
+.coins { display: flex; flex-flow: row-reverse wrap; align-items: baseline; column-gap: 0.5rem }
+.coins small { color: #b4c0d6; font: 400 0.85rem var(--font-sans) }
 
 @media (width < 48rem) {
   .cards { grid-template-columns: repeat(2, minmax(0, 1fr)); gap: 0.5rem }

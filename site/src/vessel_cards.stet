@@ -1,4 +1,5 @@
 // The four rules side by side, each as a set of linked vessels with its awards below.
+import ./coins { in_coins }
 import ./dispute { Dispute, letter }
 import ./division { Division }
 import ./fraction { Fraction }
@@ -8,13 +9,22 @@ import ./vessels { Rule }
 import ./wording
 
 pub view VesselCards(dispute: Dispute) {
+  var shows_coins = false
+
+  <label class="coin-switch">
+    <input type="checkbox" role="switch" autocomplete="off" checked={edit @shows_coins}/>
+    "Whole coins"
+  </label>
   <section class="cards" aria-label="The four rules">
-    for rule in Rule.all { <Card rule={rule} dispute={dispute}/> }
+    for rule in Rule.all {
+      <Card rule={rule} dispute={dispute} shows_coins={@shows_coins}/>
+    }
   </section>
 }
 
-view Card(rule: Rule, dispute: Dispute) {
+view Card(rule: Rule, dispute: Dispute, shows_coins: Bool) {
   live division = dispute.divided_by(rule)
+  live coins = in_coins(rule, dispute.amounts(), dispute.estate)
 
   <article class="rule-card rule-{rule.name}">
     <hgroup><h2>{wording.title(rule)}</h2><p>{wording.vessel_shape(rule)}</p></hgroup>
@@ -30,7 +40,13 @@ view Card(rule: Rule, dispute: Dispute) {
       for who in 0..@division.parts.size {
         <div>
           <dt><Name dispute={dispute} who={who}/></dt>
-          <dd><Figure number={@division.award(who)}/></dd>
+          <dd>
+            if shows_coins {
+              <Coins count={@coins[who]} award={@division.award(who)}/>
+            } else {
+              <Figure number={@division.award(who)}/>
+            }
+          </dd>
         </div>
       }
     </dl>
@@ -40,6 +56,16 @@ view Card(rule: Rule, dispute: Dispute) {
 
 view Figure(number: Fraction) {
   <Exact number={number}/><Roughly number={number}/>
+}
+
+// Without its parentheses, 1 beside 1/2 would read as 1 1/2.
+view Coins(count: Int, award: Fraction) {
+  paid = Fraction(count, 1)
+
+  <span class="coins">
+    <Exact number={paid}/>
+    if award != paid { " " <small>"(" <Exact number={award}/> ")"</small> }
+  </span>
 }
 
 view Vessels(drawing: Glassware) {
