@@ -1,4 +1,4 @@
-// Keeps a button still while it's pressed.
+// Keeps a button, or the switch, still while it's pressed.
 //
 // A browser takes the focus from a field as soon as a press begins elsewhere. A number that was
 // typed there would take effect, the words that follow it would wrap afresh, and the button would
@@ -21,5 +21,5 @@ fn button_after_number(press: MouseEvent) -> HTMLElement? {
   field = try document.active_element?.as<HTMLInputElement>()
   has_number = field.matches("[type=number]:valid") and field.value.to_int() is not none
   if not has_number and not field.matches(".share input") { return none }
-  try press.target?.as<Element>()?.closest("button")?.as<HTMLElement>()
+  try press.target?.as<Element>()?.closest("button, .coin-switch")?.as<HTMLElement>()
 }
