@@ -8,7 +8,7 @@ import ./division { Division, divide }
 import ./vessels { Rule }
 
 // Heights are counted in so many steps to a mark that no two different ones come out the same.
-const steps = max_amount * max_amount
+const steps = 2 * max_amount * max_amount
 
 // The height at which a claim's `coin`th coin comes due.
 fn due_at(rule: Rule, amount: Amount, largest: Amount, coin: Int) -> Int {

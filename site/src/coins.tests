@@ -39,6 +39,10 @@ test "the largest case is paid to the last coin" (rule: Rule) {
   expect in_coins(rule, amounts, 8_000_000) == List.filled(8, 1_000_000)
 }
 
+test "two coins that come due a hair apart aren't a tie" {
+  expect in_coins(:proportional, [999_999, 1_000_000, 999_998], 1) == [0, 1, 0]
+}
+
 // Checks the ticket's rules, from the exact awards alone.
 fn expect_the_rules_kept(rule: Rule, amounts: [Amount], estate: Estate) {
   division = divide(rule, amounts, estate)
