@@ -49,7 +49,6 @@ pub proof fn the_first_listed_never_gets_fewer(
       fills_evenly(rule, amounts[first], largest, level)
       fills_evenly(rule, amounts[later], largest, level)
       prove held(rule, amounts[first], largest, mark) == held(rule, amounts[later], largest, mark)
-      prove 2 * coins[later] - 1 <= held(rule, amounts[later], largest, mark)
     }
 
     // So the last coin of the later one came due for the first one at the same height.
@@ -88,6 +87,7 @@ proof fn fronts_nest(rule: Rule, amounts: [Amount], shorter: [Int], longer: [Int
       }
     }
 
+    // That can't be so.
     prove longer.sum() < shorter.sum()
   }
 }
@@ -105,16 +105,6 @@ proof fn marks_pay_the_front(rule: Rule, amounts: [Amount], mark: Mark) {
     and mark <= 2 * largest_of(amounts)
   claim is_front_of_queue(rule, amounts, due_by(rule, amounts, mark))
   claim 2 * due_by(rule, amounts, mark).sum() >= volume(rule, amounts, largest_of(amounts), mark)
-
-  spec largest = largest_of(amounts)
-  spec coins = due_by(rule, amounts, mark)
-  prove every who, amount in amounts {
-    if coins[who] > 0 { due_at(rule, amount, largest, coins[who]) <= steps * mark }
-  }
-
-  prove every who, amount in amounts {
-    if coins[who] < amount { due_at(rule, amount, largest, coins[who] + 1) > steps * mark }
-  }
 }
 
 // From one mark to the next, a vessel takes in half a zuz or nothing.
@@ -176,7 +166,7 @@ pub proof fn rounding_pays_the_front(rule: Rule, amounts: [Amount], estate: Esta
       rounds_as_at_a_mark(rule, amount, largest_of(amounts), level, coins[who])
     }
 
-    prove coins == due_by(rule, amounts, mark)
+    // The prover finds this step by itself, but it's the reason that the lemma holds.
     marks_pay_the_front(rule, amounts, mark)
   }
 }
@@ -193,8 +183,6 @@ proof fn rounds_as_at_a_mark(
 
   spec mark = if level.rise == level.span { level.mark + 1 } else { level.mark }
   claim count == (Int(held(rule, amount, largest, mark)) + 1) / 2
-
-  fills_evenly(rule, amount, largest, level)
 }
 
 proof fn same_ratio_rounds_alike(
@@ -223,11 +211,6 @@ proof fn steps_are_fine_enough(
   require water * total <= 2 * amount * estate and 2 * other * estate < other_water * total
   claim steps * water / (2 * amount) < steps * other_water / (2 * other)
 
-  prove water * other < other_water * amount
-  prove (steps * water + 2 * amount) * other <= steps * other_water * amount
-
   spec height = steps * water / (2 * amount)
-  prove (height + 1) * 2 * amount <= steps * water + 2 * amount
   prove (height + 1) * 2 * other * amount <= steps * other_water * amount
-  prove (height + 1) * 2 * other <= steps * other_water
 }
