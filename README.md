@@ -2,7 +2,8 @@
 
 A study page for a class on estates that can't cover their debts. Set the claims, slide the estate
 or press Pour, and watch linked vessels fill under four rules: proportional shares, equal awards,
-equal losses, and Aumann and Maschler's reading of the Talmud.
+equal losses, and Aumann and Maschler's reading of the Talmud. A switch gives the awards in whole
+coins.
 
 Below the vessels, a table says whom each rule favors, a chart follows each award as the estate
 grows, and the garment test works through the contested garment for any pair. Then you can try a
@@ -61,7 +62,10 @@ would get 2 coins from an estate of 10, and only 1 from an estate of 11.
 
 The price is that an award can be a coin or more from the exact one, mostly where one large claim
 faces several small ones. On claims of 25, 75 and 300 and an estate of 150, the Talmud's 12 1/2,
-37 1/2 and 100 are paid as 13, 38 and 99. With this rounding, no choice could always avoid both.
+37 1/2 and 100 are paid as 13, 38 and 99. With this rounding, no choice could both keep that rule and
+always stay less than a coin away. A larger award can even get fewer coins than a smaller one. At the
+extreme, on seven claims of 1, one of 100 and an estate of 7, the Talmud's card pays each 1/2 as 1,
+and the 3 1/2 as 0.
 
 ## Your own division
 
@@ -128,7 +132,7 @@ The ticket left these open, and the owner has since let them stand:
 These hold for every dispute that the page can hold. They're about the functions that work the
 figures out. No proof says what the page draws.
 
-The awards (division.stet, laws.stet and fraction.stet):
+The exact awards (division.stet, laws.stet and fraction.stet):
 
 - Awards are exact fractions that add up to the estate.
 - Nobody gets more than their claim, or less than nothing.
@@ -143,6 +147,18 @@ The awards (division.stet, laws.stet and fraction.stet):
 - What the largest claimant gets or loses settles everyone's award, in the way that the sentence
   under each set of vessels says. Choosing and writing that sentence is only tested.
 - Every fraction is in lowest terms, and two are `==` just when they have the same value.
+
+Whole coins (coins.stet and coin_laws.stet):
+
+- Under every rule, the coins add up to exactly the estate. Nobody gets more than their claim, or less
+  than nothing.
+- They start from each award's nearest coin, with a half going up. If that's short, coins are only
+  added, and if it's over, they're only taken back. So no smaller adjustment would do.
+- Of two claimants with the same exact award, the one listed first never gets fewer coins.
+- Enlarging the estate never takes a coin from anyone.
+- Working out the coins always ends, and never overflows or panics.
+- The coins that are paid are the front of one queue, which is the same for any estate. That its order
+  is the one under "Whose award is adjusted" is only tested, against a plain model.
 
 Favor (favor.stet and laws.stet):
 
@@ -202,8 +218,8 @@ The cases (dispute.stet, shelf.stet and heading.stet):
 
 ### Proved of what the page does
 
-These are in app.stet, cases.stet, study.stet and pouring.stet. They rest on Stet's model of a page,
-which is experimental.
+These are in app.stet, cases.stet, study.stet, pouring.stet and vessel_cards.stet. They rest on Stet's
+model of a page, which is experimental.
 
 - Only saving, deleting and Undo write to the browser's storage. Only the form saves a case, and only
   the list of saved cases deletes one. This covers every handler, including any that's added later.
@@ -229,6 +245,9 @@ which is experimental.
 - Changing a name or a claim, or adding a claimant, ends every offer for an opening or a removal.
   Opening a case ends just those for a removal. The functions that set the estate, pour, or head the
   page with a saved case end none. That each offer's notice comes and goes with it is only tested.
+- The switch for whole coins never writes to storage, or reaches the functions that change the dispute
+  or the heading, stop the pouring or withdraw an offer. Every change to a share goes through one of
+  those. That the page's figures and offers then stay as they were is also tested.
 
 ### Only tested
 
@@ -236,6 +255,8 @@ which is experimental.
 - What the page shows is what was worked out: the written fractions, the sentences, the areas of
   glass and water, the bars, the chart, the garment's steps, and who is favored. The chart's lines
   aren't proved, and drawings use floats.
+- The cards show the coins that were worked out, and the exact award just where it differs. The switch
+  is off after a reload, and isn't in a link or a saved case.
 - Each control calls the right function with the right values, and the page draws the case that's
   held for the heading. Generated sessions compare that with a plain model of the heading's rules.
 - The offers of Undo on the screen, their ten seconds, and pressing one straight after typing.
@@ -246,7 +267,8 @@ which is experimental.
   model, which has the garment rule in another form.
 - Links and the browser's storage, including two tabs at once, full storage and damaged data.
   Generated sessions compare two tabs' saved cases, and the stored text, with a plain model.
-- The layout fits a phone, a tablet and a desk, and a button can be pressed straight after typing.
+- The layout fits a phone, a tablet and a desk, and a button or the switch can be pressed straight
+  after typing.
 
 ### Checked as it runs
 
@@ -260,7 +282,7 @@ stored text can be read and has the case.
 - An estate that's typed larger than all the claims becomes their total. If the claims fall below
   the estate, it comes down with them and the page says so.
 - A typed number or share takes effect at Enter, or on leaving its field. If you leave it by pressing
-  a button, that's as the press ends, so the button doesn't move away meanwhile.
+  a button or the switch, that's as the press ends, so it doesn't move away meanwhile.
 - Pouring stops when you change a figure or go into its field, open a case, begin to save one or
   copy a link.
 - The address holds the case and the shares, at most half a second behind, so a reload keeps them. A
@@ -283,6 +305,7 @@ All the files are in site/src.
 |-|-|
 | The rules, with no vars or views | amounts, fraction, vessels, division, garment, laws, favor, dispute, shelf, heading |
 | The same, for a student's division | denominators, shares, objections, settling_laws |
+| The same, for whole coins | coins, coin_laws |
 | Geometry and words | glassware, growth, wording, notation, classics |
 | State | study, pouring, cases, address, presses |
 | Views | app and the rest, most with a style sheet beside them |

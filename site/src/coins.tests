@@ -33,6 +33,10 @@ test "an award that's whole gives up a coin if its coin came due last" {
   expect in_coins(:talmud, [1, 1, 9, 9, 9], 7) == [1, 1, 2, 2, 1]
 }
 
+test "many halves can take all of a larger award's coins" {
+  expect in_coins(:talmud, [1, 1, 1, 1, 1, 1, 1, 100], 7) == [1, 1, 1, 1, 1, 1, 1, 0]
+}
+
 test "the largest case is paid to the last coin" (rule: Rule) {
   amounts = List<Amount>.filled(8, 1_000_000)
   expect in_coins(rule, amounts, 7_999_999) == List.filled(7, 1_000_000) + [999_999]

@@ -1,4 +1,5 @@
-// Exact fractions. An award is never rounded, except to draw it or to give a decimal beside it.
+// Exact fractions. An award is never rounded, except to draw it, to give a decimal beside it, or to
+// show it in whole coins.
 
 // A fraction that isn't negative. It's kept in lowest terms, so `==` compares two by value.
 pub type Fraction { pub readonly numerator: Int, pub readonly denominator: Int }
