@@ -129,8 +129,9 @@ The ticket left these open, and the owner has since let them stand:
 
 ### Proved of the figures
 
-These hold for every dispute that the page can hold. They're about the functions that work the
-figures out. No proof says what the page draws.
+These hold for any claims and estate within the limits. They're about the functions that work the
+figures out. No proof says what the page draws, or that it works from the figures that are showing in
+its fields. REVIEWS.md has a case where it doesn't.
 
 The exact awards (division.stet, laws.stet and fraction.stet):
 
@@ -157,8 +158,8 @@ Whole coins (coins.stet and coin_laws.stet):
 - Of two claimants with the same exact award, the one listed first never gets fewer coins.
 - Enlarging the estate never takes a coin from anyone.
 - Working out the coins always ends, and never overflows or panics.
-- The coins that are paid are the front of one queue, which is the same for any estate. That its order
-  is the one under "Whose award is adjusted" is only tested, against a plain model.
+- Coins are paid in one order, which is the same for any estate. That it's the order under "Whose award
+  is adjusted" is only tested. Nothing keeps an adjusted award within a coin of the exact one.
 
 Favor (favor.stet and laws.stet):
 
@@ -191,7 +192,7 @@ A student's division (shares.stet, denominators.stet, objections.stet and settli
 - The shares count as a division just when they add up to the estate. Otherwise the gap is exact.
 - A pair has an objection just when the garment rule would change their shares. It's made by the one
   who would gain, and is for that gain. No pair has a larger gain than the one that's chosen first.
-  Which of a tie that is, is only tested.
+  That a tie goes to the first pair is only tested.
 - Nobody objects just when the shares are the Talmud's awards, and just then nothing must change
   hands. What must change hands is the sum of all that anyone is short of their Talmud award.
 - The rules that are said to give the shares are just those whose awards they are.
@@ -199,7 +200,7 @@ A student's division (shares.stet, denominators.stet, objections.stet and settli
   up to the estate, that pair has no objection, and no more must change hands than before.
 - Lowering a claim below its share brings just that share down. Adding or removing a claimant leaves
   the other shares alone.
-- The claims above on favor and the garment test hold for a student's division too.
+- Who is favored, and the garment test, are proved for a student's division just as for a rule's.
 - Working out the gap, an objection, a settlement or what must change hands never overflows or panics.
 - A decimal's number of hundredths is rounded half up. Writing it out is only tested.
 
@@ -207,47 +208,61 @@ The cases (dispute.stet, shelf.stet and heading.stet):
 
 - A dispute has 2 to 8 claimants, and an estate that's no more than they claim. Renaming a claimant,
   or changing a claim, leaves every other name and claim alone.
-- Adding a case to the list of saved ones, or removing one, leaves the others as they were. Joining
-  the stored cases with those that wait to be written loses none.
+- Adding a case to a list of saved ones, or removing one, leaves the others as they were. Merging two
+  such lists loses none.
 - A dispute or a list of saved cases reads back from its JSON as it was. Getting that text into the
   address or the browser's storage, and out again, is only tested.
-- The case that's held for the heading never differs in names or claims from the dispute on the page.
-- The functions that set the heading keep a case that was opened or saved until its claimants change
-  or it's deleted, and choose again if it comes back. They keep any heading when only the estate
-  moves, and choose in the order above.
+- The heading never names a case whose names or claims differ from those being divided.
+- Moving the estate never changes the heading. A case that was opened or saved keeps it until the
+  claimants change or the case is deleted. It's then chosen in the order under "The heading above the
+  claims", and again if that case comes back. The heading after undoing an opening or a removal is only
+  tested.
 
 ### Proved of what the page does
 
 These are in app.stet, cases.stet, study.stet, pouring.stet and vessel_cards.stet. They rest on Stet's
-model of a page, which is experimental.
+model of a page, which is experimental. Most are about the function behind a control. That the control
+reaches that function, with the right claimant, case or figure, is only tested.
+
+Saved cases:
 
 - Only saving, deleting and Undo write to the browser's storage. Only the form saves a case, and only
-  the list of saved cases deletes one. This covers every handler, including any that's added later.
-  That each passes on the right case, and writes the other cases back with it, is only tested.
+  the list of saved cases deletes one. This covers every control, including any that's added later.
 - A deletion is undone only after Undo was pressed, and for that same case.
-- Saving and Undo never ask for a case to be deleted.
+- Saving and Undo never ask for a case to be deleted. But each write replaces the whole stored list,
+  and that it keeps all the other cases is only tested.
+
+The claims and the estate:
+
+- Setting the estate, changing a name or a claim, adding or removing a claimant, and opening a case
+  each make the change that's asked for. All but renaming also stop the pouring.
+- Setting the estate keeps the heading. Updating the heading for a change to the saved cases keeps the
+  names, claims and estate.
 - Pour starts from the present estate, or from empty if that's full. After that, the pouring never
   changes a name, a claim or the heading, or lowers the estate. Its speed, and that it ends full, are
   only tested.
-- The functions behind the controls make the change that's asked for. Those that set the estate or
-  a claim, add or remove a claimant, or open a case also stop the pouring. Setting the estate keeps
-  the heading, and updating the heading for the saved cases keeps the dispute. The proofs for a
-  changed claim and a removed claimant stop before the notice that the estate has come down.
+- The switch for whole coins can't write to storage, or call the functions that change a name, a claim,
+  the estate, a share or the heading, stop the pouring or end an offer of Undo.
+
+The shares:
+
 - Entering a share, filling or clearing the fields, and settling never change a name, a claim, the
-  estate or the heading, or write to storage. If they change a share, they stop the pouring and end
-  every offer for an opening or a removal. That it's the chosen pair who settle is only tested.
-- The functions that set the estate, pour, rename, or head the page with a saved case keep the shares.
-  Opening a case empties the fields.
+  estate or the heading, or write to storage. If they change a share, they stop the pouring.
+- Entering, filling and clearing make the change that's asked for. That "Let them settle" gives the
+  chosen pair their garment shares, or does anything at all, is only tested.
+- Setting the estate, pouring, renaming, and heading the page with a case that was just saved keep the
+  shares. Removing a claimant keeps the others' shares, and opening a case empties the fields. That the
+  page keeps the shares when a claim is changed or a claimant is added is only tested.
+
+Undo for a removal or an opening:
+
 - A removal leaves one offer of Undo, which holds the names, claims, order, estate and shares from
-  just before it. Opening a case over unsaved claims, or over any share, adds an offer that holds them.
-- Undo for an offer that still stands gives back exactly what it holds, and stops the pouring. For
-  one that has ended, it leaves the dispute alone. It happens only after Undo was pressed.
-- Changing a name or a claim, or adding a claimant, ends every offer for an opening or a removal.
-  Opening a case ends just those for a removal. The functions that set the estate, pour, or head the
-  page with a saved case end none. That each offer's notice comes and goes with it is only tested.
-- The switch for whole coins never writes to storage, or reaches the functions that change the dispute
-  or the heading, stop the pouring or withdraw an offer. Every change to a share goes through one of
-  those. That the page's figures and offers then stay as they were is also tested.
+  just before it. Opening a case over any share, or over "A case of your own", adds such an offer.
+- Undo happens only after it was pressed. If its offer still stands, it gives back exactly what that
+  holds, and stops the pouring. If the offer has ended, it changes no name, claim, estate or share.
+- Changing a name, a claim or a share, or adding a claimant, ends every offer. Opening a case ends just
+  those for a removal. Setting the estate, pouring, and heading the page with a case that was just
+  saved end none.
 
 ### Only tested
 
@@ -256,13 +271,14 @@ model of a page, which is experimental.
   glass and water, the bars, the chart, the garment's steps, and who is favored. The chart's lines
   aren't proved, and drawings use floats.
 - The cards show the coins that were worked out, and the exact award just where it differs. The switch
-  is off after a reload, and isn't in a link or a saved case.
-- Each control calls the right function with the right values, and the page draws the case that's
-  held for the heading. Generated sessions compare that with a plain model of the heading's rules.
-- The offers of Undo on the screen, their ten seconds, and pressing one straight after typing.
-  Generated sessions compare them with a plain model. After every event, the tests also check that
-  Undo for a removal would keep every name, claim and share that's on the page, that there's no
-  share while an opening can be undone, and that the shares are held to the claims on the page.
+  is off after a reload, isn't in a link or a saved case, and changes nothing else on the page.
+- Each control calls the right function with the right values, and the page shows the heading that was
+  chosen. Generated sessions compare that with a plain model of the heading's rules.
+- Each offer of Undo is on the screen just while it stands, for up to ten seconds. A figure that's
+  still being typed takes effect before Undo does. Generated sessions compare the offers with a plain
+  model. After every event, the tests also check that Undo for a removal would keep every name, claim
+  and share that's on the page, that there's no share while an opening can be undone, and that the
+  shares are held to the claims on the page.
 - Objections, the pair that's chosen first, settlements and what must change hands also match a plain
   model, which has the garment rule in another form.
 - Links and the browser's storage, including two tabs at once, full storage and damaged data.
