@@ -1,5 +1,5 @@
 import json
-import test_tabs { BrowserTab, css }
+import test_tabs { BrowserTab, css, open_blank_tab }
 import ./amounts { Amount, Estate }
 import ./dispute { Claimant, Dispute, letter }
 import ./notation { read_share, write_share }
@@ -19,6 +19,14 @@ pub fn shares_of(amounts: [Amount], texts: [Str]) -> Shares {
 }
 
 pub fn written(shares: Shares) -> List<Text> { shares.fields.map(write_share) }
+
+pub fn open_touch_tab(address: Str = "/", width: Int = 390, height: Int = 800) -> BrowserTab {
+  tab = open_blank_tab()
+  tab.add_touch_screen()
+  tab.resize(width, height)
+  tab.visit(address)
+  tab
+}
 
 // Types in a field and presses Enter.
 pub fn enter(tab: BrowserTab, field: Str, text: Str) {
