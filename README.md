@@ -131,7 +131,7 @@ The ticket left these open, and the owner has since let them stand:
 
 These hold for any claims and estate within the limits. They're about the functions that work the
 figures out. No proof says what the page draws, or that it works from the figures that are showing in
-its fields. REVIEWS.md has a case where it doesn't.
+its fields.
 
 The exact awards (division.stet, laws.stet and fraction.stet):
 
@@ -283,6 +283,8 @@ Undo for a removal or an opening:
   model, which has the garment rule in another form.
 - Links and the browser's storage, including two tabs at once, full storage and damaged data.
   Generated sessions compare two tabs' saved cases, and the stored text, with a plain model.
+- A claim or a share that's being typed counts when the slider, the chart or Pour moves the estate, by
+  finger or mouse.
 - The layout fits a phone, a tablet and a desk, and a button or the switch can be pressed straight
   after typing.
 
@@ -299,6 +301,8 @@ stored text can be read and has the case.
   the estate, it comes down with them and the page says so.
 - A typed number or share takes effect at Enter, or on leaving its field. If you leave it by pressing
   a button or the switch, that's as the press ends, so it doesn't move away meanwhile.
+- When you move the estate, by finger or mouse, the page goes by the claims and shares that their
+  fields show. One that's still being typed takes effect first, or is refused with the reason.
 - Pouring stops when you change a figure or go into its field, open a case, begin to save one or
   copy a link.
 - The address holds the case and the shares, at most half a second behind, so a reload keeps them. A
