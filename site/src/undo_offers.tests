@@ -1,5 +1,7 @@
 import test_tabs { BrowserTab, css, open_tab, wait }
-import ./helpers { awards_shown, crowded_link, enter, enter_shares, fields, offers_shown, save_as }
+import ./helpers {
+  awards_shown, crowded_link, enter, enter_shares, fields, offers_shown, open_touch_tab, save_as,
+}
 
 with test_tabs
 
@@ -225,4 +227,33 @@ test "a share that's still being typed as Undo is pressed is kept" {
   }
 
   expect not tab.is_visible("Undo") and fields(tab, "Share") == ["", "1/2"]
+}
+
+test "on a phone, a deleted case can be brought back after a claim was refused" {
+  set_time_limit(120s)
+  tab = open_touch_tab(width: each(360, 390, 430))
+  tab.set_frame_rate(4)
+  save_as(tab, "Mine")
+  tab.type("Claim of A", "0")
+  tab.tap(css("h1"))
+  expect tab.is_visible("Claim of A: Value must be greater than or equal to 1.")
+  wait(each(1s, 1m))
+  tab.tap("Delete Mine")
+  wait(1s)
+  expect offers_shown(tab) == ["Deleted “Mine”."]
+  tab.tap("Undo")
+  expect tab.texts(css(".saved h3")) == ["Mine"]
+}
+
+test "on a phone, a removed claimant can be brought back after an estate was refused" {
+  tab = open_touch_tab()
+  tab.type("Estate", "12.5")
+  tab.tap(css("h1"))
+  expect tab.has_text(css("#notices"), "Estate: Please enter a valid value.")
+  tab.tap("Remove C")
+  wait(1s)
+  expect offers_shown(tab) == ["Removed Third wife."]
+  tab.tap("Undo")
+  expect fields(tab, "Claim") == ["100", "200", "300"] and tab.value("Estate") == "200"
+  expect tab.texts(css(".case-strip strong")) == ["The three wives."]
 }
