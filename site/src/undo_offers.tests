@@ -257,3 +257,43 @@ test "on a phone, a removed claimant can be brought back after an estate was ref
   expect fields(tab, "Claim") == ["100", "200", "300"] and tab.value("Estate") == "200"
   expect tab.texts(css(".case-strip strong")) == ["The three wives."]
 }
+
+// Each offer is wholly on the screen, with no notice or other toast over any part of it.
+fn expect_clear_offers(tab: BrowserTab, width: Int, height: Int) {
+  wait(500ms)
+  everything = tab.bounding_boxes(css(".toast, #notices"))
+  for offer in tab.bounding_boxes(css(".toast", showing: "Undo")) {
+    expect offer.x >= 0.0 and offer.x + offer.width <= F64(width)
+    expect offer.y >= 0.0 and offer.y + offer.height <= F64(height)
+    expect everything.count(box => box.overlaps(offer)) == 1
+  }
+}
+
+test "no notice covers an offer of Undo, or pushes it off the screen" {
+  set_time_limit(120s)
+  (width, height) = each((320, 568), (390, 800), (800, 360), (820, 1180), (1280, 800))
+  tab = open_touch_tab(width: width, height: height)
+  tab.set_frame_rate(4)
+  save_as(tab, "Mine")
+  is_refused_first = each(true, false)
+  if is_refused_first { enter(tab, "Estate", "12.5") }
+  tab.press_in("Delete Mine", "enter")
+  tab.press_in("Remove C", "enter")
+  expect_clear_offers(tab, width, height)
+
+  // The notices pile up, until there are more than a small screen can hold.
+  enter(tab, "Claim of A", "0")
+  expect tab.has_text(css("#notices"), "Claim of A")
+  expect_clear_offers(tab, width, height)
+  for field in ["Claim of B", "Estate", "Share of A", "Share of B"].flat_map(it => [it, it, it]) {
+    enter(tab, field, "2.5")
+    expect_clear_offers(tab, width, height)
+  }
+
+  // A dialog takes the toasts and the notices in with it, and then gives them back.
+  tab.press_in("Save case", "enter")
+  expect_clear_offers(tab, width, height)
+  tab.press("escape")
+  expect_clear_offers(tab, width, height)
+  expect offers_shown(tab).size == 2
+}
