@@ -112,6 +112,8 @@ The ticket left these open, and the owner has since let them stand:
   first.
 - Undo itself counts as a change. So if two openings are on offer, undoing one ends the other.
 - None of these ends the offer for a deleted case.
+- No notice covers an offer. The offers keep to the foot of the screen, and notices stack above them.
+  If there are more than the screen can hold, it's the notices that run off its top.
 
 ## The heading above the claims
 
@@ -279,6 +281,7 @@ Undo for a removal or an opening:
   model. After every event, the tests also check that Undo for a removal would keep every name, claim
   and share that's on the page, that there's no share while an opening can be undone, and that the
   shares are held to the claims on the page.
+- No notice covers an offer of Undo, or pushes it off the screen.
 - Objections, the pair that's chosen first, settlements and what must change hands also match a plain
   model, which has the garment rule in another form.
 - Links and the browser's storage, including two tabs at once, full storage and damaged data.

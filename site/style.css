@@ -73,3 +73,14 @@ main {
 .toasts:popover-open { display: flex; flex-direction: column; gap: 0.5rem }
 .toast { margin: 0; overflow-wrap: anywhere }
 .toast:has(button ~ button) { order: 1 }
+
+/* However many notices there are, the list grows upward, so an offer at its foot stays on screen. */
+.toasts:has(button ~ button) { max-height: none !important }
+
+/* Stet's own notices, as for a refused claim, stand above the toasts so that they don't cover Undo. */
+.toasts:has(.toast) { anchor-name: --toasts }
+#notices { bottom: calc(anchor(--toasts top, 0.5rem) + 0.5rem) }
+
+@supports not (anchor-name: --toasts) {
+  #notices { inset-block: 1rem auto }
+}
