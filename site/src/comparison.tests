@@ -1,7 +1,7 @@
 import json
 import test_tabs { BrowserTab, css, open_tab }
 import ./amounts { Amount }
-import ./helpers { dispute_of, enter }
+import ./helpers { dispute_of, enter, open_touch_tab }
 
 with test_tabs
 
@@ -86,4 +86,15 @@ test "a sorted table keeps each award with its claimant, as claimants come and g
   tab.click("Remove B")
   expect row_shown(tab, 1)[..3] == ["Third wife", "300", "85 5/7"]
   expect tab.count(css(".comparison tbody tr")) == 2
+}
+
+test "on an upright tablet, the proportional award has its label, and the bars line up" {
+  tab = open_touch_tab(width: each(640, 700, 768))
+  cell = ".comparison tbody tr:nth-child(1) td:nth-child(3)"
+  expect tab.attribute(css(cell), "data-label") == "Proportional"
+  expect tab.texts(css(cell)) == ["33 1/3"]
+  bars = tab.bounding_boxes(css(".comparison tbody tr:nth-child(1) .bar"))
+  expect bars.size == 4 and bars.all(bar => bar.x == bars[0].x and bar.width == bars[0].width)
+  paid = tab.bounding_boxes(css(".comparison tbody tr:nth-child(2) .paid"))
+  expect paid[0].x + paid[0].width == paid[1].x + paid[1].width
 }
