@@ -2,6 +2,8 @@ import json
 import test_tabs { BrowserTab, css, open_tab }
 import ./amounts { Amount }
 import ./helpers { dispute_of, enter, open_touch_tab }
+import ./vessels { Rule }
+import ./wording
 
 with test_tabs
 
@@ -97,4 +99,32 @@ test "on an upright tablet, the proportional award has its label, and the bars l
   expect bars.size == 4 and bars.all(bar => bar.x == bars[0].x and bar.width == bars[0].width)
   paid = tab.bounding_boxes(css(".comparison tbody tr:nth-child(2) .paid"))
   expect paid[0].x + paid[0].width == paid[1].x + paid[1].width
+}
+
+// Widths from a small phone to a desk, with both sides of each place where the layout changes.
+fn widths() -> List<Int> {
+  List.filled_by(28, step => 320 + 40 * step) + [543, 544, 639, 768, 769, 780, 820, 895, 896, 930]
+}
+
+test "at any width, each award has its rule's name, and a claimant's bars can be compared" {
+  set_time_limit(120s)
+  tab = if each(true, false) { open_touch_tab() } else { open_tab("/") }
+  for width in widths() {
+    tab.resize(width, 800)
+    bars = tab.bounding_boxes(css(".comparison tbody tr:first-child .bar"))
+    are_side_by_side = bars[0].y == bars[1].y
+    for place, rule in Rule.all {
+      bar = bars[place]
+      expect (bar.width - bars[0].width).abs() < 1.0
+      if are_side_by_side {
+        header = tab.bounding_box(css(".comparison th > span", text: wording.title(rule)))
+        expect (header.x - bar.x).abs() < 1.0 and bar.y == bars[0].y
+      } else {
+        // A test can't see the label that the style sheet draws, but only the room that it has.
+        cell = css(".comparison tbody tr:first-child td:nth-child({place + 3})")
+        expect tab.attribute(cell, "data-label") == wording.title(rule)
+        expect bar.x - tab.bounding_box(cell).x > 100.0 and bar.x == bars[0].x
+      }
+    }
+  }
 }
