@@ -13,7 +13,8 @@
 /* The columns keep their widths while the figures in them change. */
 .sheet :global(table) { width: 100%; table-layout: fixed }
 
-@media (width >= 40rem) {
+/* Up to this width, the data table draws each row as a card, whose cells are padded for their labels. */
+@media (width > 48rem) {
   .sheet :global(th), .sheet :global(td) { white-space: normal }
   .sheet :global(th:nth-child(1)) { width: 17% }
   .sheet :global(th:nth-child(2)) { width: 5.75rem }
