@@ -128,3 +128,32 @@ test "at any width, each award has its rule's name, and a claimant's bars can be
     }
   }
 }
+
+// No cell of the table cuts what's in it, and each number keeps to one line.
+fn expect_whole_numbers(tab: BrowserTab) {
+  expect not tab.overflows_horizontally(css("html, .comparison :is(.data-table, td, .award)"))
+
+  // An award is set at 16 pixels or more, and the parts of its fraction at 11 or more.
+  wholes = ".comparison .award .exact:not(:has(.fraction))"
+  for (selector, two_lines) in [(wholes, 32.0), (".comparison .award :is(sup, sub)", 22.0)] {
+    if tab.count(css(selector)) == 0 { continue }
+    expect tab.bounding_boxes(css(selector)).all(box => box.height < two_lines)
+  }
+}
+
+test "large figures are neither cut nor split" {
+  set_time_limit(120s)
+  three: List<Amount> = [1_000_000, 999_983, 750_019]
+  eight = three + [999_979, 999_961, 999_959, 999_953, 999_931]
+  dispute = each(dispute_of(three, 2_000_001), dispute_of(eight, 5_000_001))
+  tab = open_touch_tab("/?case={json.encode(dispute)}")
+  for width in [320, 700, 780, 820, 930] {
+    tab.resize(width, 800)
+    expect row_shown(tab, 1)[1] == "1,000,000"
+    expect_whole_numbers(tab)
+    if dispute.claimants.size == 3 {
+      expect tab.texts(css(".comparison td:nth-child(3)"))
+        == ["727,272 772,728/1,375,001", "727,260 545,463/2,750,002", "545,468 659,083/2,750,002"]
+    }
+  }
+}
