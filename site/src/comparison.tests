@@ -157,3 +157,18 @@ test "large figures are neither cut nor split" {
     }
   }
 }
+
+// Every digit is equally wide, so these are the longest figures that the limits allow: awards of a
+// million, and fractions with seven digits above and below the slash.
+test "at any width, no figure within the limits is cut or split" {
+  set_time_limit(120s)
+  amounts: List<Amount> = [1_000_000, 999_983, 999_979, 999_961, 999_959, 999_953, 999_931, 999_917]
+
+  dispute = dispute_of(amounts, each(5_000_001, 7_999_682, 7_999_683))
+  link = "/?case={json.encode(dispute)}"
+  tab = if each(true, false) { open_touch_tab(link) } else { open_tab(link) }
+  for width in widths() {
+    tab.resize(width, 800)
+    expect_whole_numbers(tab)
+  }
+}
