@@ -288,6 +288,8 @@ Undo for a removal or an opening:
   Generated sessions compare two tabs' saved cases, and the stored text, with a plain model.
 - A claim or a share that's being typed counts when the slider, the chart or Pour moves the estate, by
   finger or mouse.
+- The table's labels, bars and numbers, at 38 widths from 320 to 1,400 pixels, with the longest figures
+  that the limits allow. A reader whose fonts are much wider than the tests' may see otherwise.
 - The layout fits a phone, a tablet and a desk, and a button or the switch can be pressed straight
   after typing.
 
@@ -317,6 +319,8 @@ stored text can be read and has the case.
 - If the stored cases are damaged while a tab is open, it goes on listing those that it had read, and
   writes them back with its next save or deletion.
 - When both of a pair are paid in full, the garment test says that nothing is contested.
+- At any width from 320 pixels, the table names each award's rule, and never cuts or splits a number.
+  A line may break after an award's whole part, or at its slash.
 
 ## How it's built
 
