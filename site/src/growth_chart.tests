@@ -1,5 +1,5 @@
 import test_tabs { BrowserTab, css, open_blank_tab, open_tab, role }
-import ./helpers { number_in, uneven_link }
+import ./helpers { number_in, open_touch_tab, uneven_link }
 
 with test_tabs
 
@@ -73,4 +73,28 @@ test "each letter is beside the end of its line" {
   for who, amount in [100.0, 200.0, 300.0] {
     expect number_in(tab, ".growth g.who-{who} circle", "cy") == 330.0 - amount
   }
+}
+
+type Gesture = swipe | interrupted | two_fingers | one_rests_as_another_swipes | pinch
+
+test "a touch that isn't a tap never moves the estate, and a tap after it does" {
+  tab = open_touch_tab()
+  chart = css(".growth")
+  tab.finger_down(chart, 420.0, 200.0)
+  gesture = Gesture.all[each(0..Gesture.all.size)]
+  match gesture {
+    :swipe => tab.finger_move(chart, 420.0, 80.0)
+    :interrupted => tab.cancel_touch()
+    else => {
+      tab.finger_down(chart, 120.0, 200.0, finger: 2)
+      if gesture == :one_rests_as_another_swipes { tab.finger_move(chart, 120.0, 80.0, finger: 2) }
+      if gesture == :pinch { tab.finger_move(chart, 30.0, 200.0, finger: 2) }
+      tab.finger_up(finger: 2)
+    }
+  }
+
+  if gesture != :interrupted { tab.finger_up() }
+  expect tab.value("Estate") == "200"
+  tab.tap(chart)
+  expect tab.value("Estate") == "312"
 }
