@@ -14,7 +14,7 @@ It's written in Stet, whose pages are experimental. It has been tried only in Ch
 
     stet run --watch    # serves it at http://127.0.0.1:8080 (needs Node 22.15 or later)
     stet prove          # proves the claims
-    stet test           # runs the tests, some of them in Chromium
+    stet test           # runs the tests, some of them in Chromium (--scripts adds site/test)
     stet release        # writes the site to site/dist
 
 ## What the owner has settled
@@ -288,6 +288,8 @@ Undo for a removal or an opening:
   Generated sessions compare two tabs' saved cases, and the stored text, with a plain model.
 - A claim or a share that's being typed counts when the slider, the chart or Pour moves the estate, by
   finger or mouse.
+- Only a tap on the chart moves the estate by touch. site/test/glide.mjs tries a touch that stops a
+  gliding page. All touch is emulated in Chromium, and no real device has been tried.
 - The table's labels, bars and numbers, at 38 widths from 320 to 1,400 pixels, with the longest figures
   that the limits allow. A reader whose fonts are much wider than the tests' may see otherwise.
 - The layout fits a phone, a tablet and a desk, and a button or the switch can be pressed straight
@@ -308,6 +310,7 @@ stored text can be read and has the case.
   a button or the switch, that's as the press ends, so it doesn't move away meanwhile.
 - When you move the estate, by finger or mouse, the page goes by the claims and shares that their
   fields show. One that's still being typed takes effect first, or is refused with the reason.
+- A tap on the chart moves the estate. No other touch there does, such as one that stops a scroll.
 - Pouring stops when you change a figure or go into its field, open a case, begin to save one or
   copy a link.
 - The address holds the case and the shares, at most half a second behind, so a reload keeps them. A

@@ -43,9 +43,10 @@ pub view GrowthChart(rule: Rule, dispute: Dispute, on.slide: Int) {
     if @is_dragging { slide_to(pointer) }
   }
 
-  fn release(pointer: PointerEvent) {
-    @is_dragging = false
-    if pointer.touch { slide_to(pointer) }
+  // The browser follows a tap with a mouse's press, and no other touch, such as one that stops a
+  // scroll. A real mouse is already dragging by then.
+  fn tap(press: PointerEvent) {
+    if press.button == 0 and not @is_dragging { slide_to(press) }
   }
 
   <svg
@@ -55,8 +56,9 @@ pub view GrowthChart(rule: Rule, dispute: Dispute, on.slide: Int) {
     aria-label="Each award as the estate grows"
     on.pointerdown={grab(event)}
     on.pointermove={if @is_dragging { slide_to(event) }}
-    on.pointerup={release(event)}
+    on.pointerup={@is_dragging = false}
     on.pointercancel={@is_dragging = false}
+    on.mousedown={tap(event)}
   >
     <Axes scale={@scale}/>
     <Lines rule={rule} amounts={@amounts} scale={@scale}/>

@@ -5,7 +5,7 @@ import browser
 // before the control's own handlers, which so go by the figure that the field shows.
 task leave_the_field_before_the_estate_moves {
   document.on_pointerdown(press => leave_field_for(press, ".scale input"), capture: true)
-  document.on_pointerup(press => leave_field_for(press, ".growth"), capture: true)
+  document.on_mousedown(press => leave_field_for(press, ".growth"), capture: true)
 }
 
 action leave_field_for(press: MouseEvent, control: Text) {
