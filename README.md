@@ -35,6 +35,14 @@ It's written in Stet, whose pages are experimental. It has been tried only in Ch
 - **The page offers no way to recover saved cases that can't be read.** It says that they can't. The
   next save sets their text aside in the browser, where the page never shows it.
 - **A decimal may round to a whole,** as in "599/600 ≈ 1.00".
+- **Whole coins never fall,** which matters more than staying close to the exact awards, or in their
+  order. See "Whole coins" below.
+- **Nothing gets an Undo** but what's listed under "Undo".
+- **Settling may only approach the Talmud's division,** until the fractions grow too fine.
+- **A swipe that starts on the slider may move the estate.** So may a double click on Open, if the
+  slider comes under the pointer.
+- **The site is served at the top of its address,** and not from a folder.
+- **With forced colors, the bars and the cloth vanish,** and the figures stay.
 
 ## Whole coins
 
@@ -306,6 +314,8 @@ stored text can be read and has the case.
 
 - An estate that's typed larger than all the claims becomes their total. If the claims fall below
   the estate, it comes down with them and the page says so.
+- The reason for a refused claim or estate stays until it's dismissed, or the figure is put right. A
+  browser that can't place it above the offers of Undo has it at the top of the screen.
 - A typed number or share takes effect at Enter, or on leaving its field. If you leave it by pressing
   a button or the switch, that's as the press ends, so it doesn't move away meanwhile.
 - When you move the estate, by finger or mouse, the page goes by the claims and shares that their

@@ -1,5 +1,8 @@
 # Reviews
 
+Nothing below is still open. Each bug has been fixed, or is under "What the owner has settled" in
+README.md, as are the answers to the questions.
+
 ## 2027-01-09, at f3d068f
 
 ### Bugs
