@@ -28,6 +28,7 @@ fn Scale.points(self, line: [Corner]) -> Text {
 
 pub view GrowthChart(rule: Rule, dispute: Dispute, on.slide: Int) {
   var is_dragging = false
+  var is_touched = false
   live amounts = dispute.amounts()
   live scale = Scale { total: dispute.total(), largest: largest_of(@amounts) }
   live division = dispute.divided_by(rule)
@@ -37,16 +38,12 @@ pub view GrowthChart(rule: Rule, dispute: Dispute, on.slide: Int) {
     on.slide(@scale.estate_at(pointer.x * width / pointer.width))
   }
 
-  // A finger may only be scrolling past, so it has to tap.
+  // A finger may only be scrolling past, so it has to tap. One that just misses is heard here too.
   fn grab(pointer: PointerEvent) {
+    is_inside = 0.0 <= pointer.x <= pointer.width and 0.0 <= pointer.y <= pointer.height
+    @is_touched = pointer.touch and is_inside
     @is_dragging = pointer.button == 0 and not pointer.touch
     if @is_dragging { slide_to(pointer) }
-  }
-
-  // The browser follows a tap with a mouse's press, and no other touch, such as one that stops a
-  // scroll. A real mouse is already dragging by then.
-  fn tap(press: PointerEvent) {
-    if press.button == 0 and not @is_dragging { slide_to(press) }
   }
 
   <svg
@@ -58,7 +55,8 @@ pub view GrowthChart(rule: Rule, dispute: Dispute, on.slide: Int) {
     on.pointermove={if @is_dragging { slide_to(event) }}
     on.pointerup={@is_dragging = false}
     on.pointercancel={@is_dragging = false}
-    on.mousedown={tap(event)}
+    // The browser sends this after a tap, but not after a touch that only stops a scroll.
+    on.mousedown={if @is_touched { slide_to(event) }}
   >
     <Axes scale={@scale}/>
     <Lines rule={rule} amounts={@amounts} scale={@scale}/>

@@ -96,6 +96,14 @@ try {
   }
 
   assert.equal(await estate(), "200", "stopping the glide moved the estate");
+
+  // Chromium also draws a tap that just misses the chart onto it.
+  await read(`document.querySelector(".growth").scrollIntoView({ block: "center" })`);
+  await sleep(500);
+  await tap((await chart()).bottom + 3);
+  await sleep(1000);
+  assert.equal(await estate(), "200", "a tap beside the chart moved the estate");
+
   await tap((await chart()).top + 100);
   for (let looks = 0; looks < 100 && (await estate()) === "200"; looks++) await sleep(100);
   assert.equal(await estate(), "528", "a tap on the still chart should move the estate to that point");
