@@ -314,8 +314,8 @@ stored text can be read and has the case.
 
 - An estate that's typed larger than all the claims becomes their total. If the claims fall below
   the estate, it comes down with them and the page says so.
-- The reason for a refused claim or estate stays until it's dismissed, or the figure is put right. A
-  browser that can't place it above the offers of Undo has it at the top of the screen.
+- The reason for a refused claim or estate stays until it's dismissed, or its field changes. A browser
+  without CSS anchors has it at the top of the screen, and not above the toasts. That's untried.
 - A typed number or share takes effect at Enter, or on leaving its field. If you leave it by pressing
   a button or the switch, that's as the press ends, so it doesn't move away meanwhile.
 - When you move the estate, by finger or mouse, the page goes by the claims and shares that their
@@ -349,6 +349,9 @@ All the files are in site/src.
 | Geometry and words | glassware, growth, wording, notation, classics |
 | State | study, pouring, cases, address, presses |
 | Views | app and the rest, most with a style sheet beside them |
+
+presses.stet sends a field one event, `focusout`, so that Stet refuses a bad figure when a finger moves
+the estate. Stet counts sending any event as `browser.Navigation`, which the page has no other use for.
 
 It uses Stet's look, icons, data table, tabs, dialog and toasts. Three parts that might have fitted
 were left. The range slider has two thumbs, and the estate needs one. Tooltips would only repeat
