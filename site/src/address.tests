@@ -40,6 +40,15 @@ test "a damaged link says so, and shows the opening case" {
   expect awards_shown(tab, :talmud) == ["50", "75", "75"]
 }
 
+test "the notice for a damaged link stays for ten seconds" {
+  notice = "That link’s case couldn’t be read, so here is the opening case."
+  tab = open_tab("/?case=nonsense")
+  wait(9s)
+  expect tab.is_visible(notice)
+  wait(2s)
+  expect not tab.is_visible(notice)
+}
+
 test "a copied link hands in the shares, which Undo brings back after an opening" {
   tab = open_tab("/")
   enter_shares(tab, ["40", "60"])

@@ -1,4 +1,4 @@
-import test_tabs { BrowserTab, css, open_tab }
+import test_tabs { css, open_tab, wait }
 import ./helpers { awards_shown, enter, favored_shown }
 
 with test_tabs
@@ -53,4 +53,16 @@ test "opening a case stops the pouring" {
   tab.click("Pour")
   tab.click("Open The three wives, estate of 100")
   expect tab.is_visible("Pour") and tab.value("Estate") == "100"
+}
+
+test "Other cases goes down to the cases, and opening one comes back to the top" {
+  tab = open_tab("/")
+  tab.resize(1366, 768)
+  tab.click("Other cases")
+  wait(1s)
+  expect 0.0 <= tab.bounding_box(css("h2", text: "Your cases")).y < 100.0
+  expect tab.bounding_box(css("h1")).y < 0.0 and tab.is_focused(css("#casebook"))
+  tab.click("Open The bakery closes, estate of 60,000")
+  wait(1s)
+  expect 0.0 <= tab.bounding_box(css("h1")).y < 100.0 and tab.is_focused(css("#top"))
 }

@@ -30,6 +30,13 @@ test "a case needs a title, and a canceled form saves nothing" {
   expect tab.value("Title") == ""
 }
 
+test "a title's field takes no more than 60 characters" {
+  tab = open_tab("/")
+  tab.click("Save case")
+  tab.type("Title", "x".repeat(61))
+  expect tab.value("Title") == "x".repeat(60)
+}
+
 test "saving twice keeps one copy, and a shared title replaces nothing" {
   tab = open_tab("/")
   save_as(tab, "Lesson")

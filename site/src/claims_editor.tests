@@ -59,6 +59,19 @@ test "there's room for eight, and a double click removes only one" {
   expect tab.count(css(".claimant")) == 7
 }
 
+test "each newcomer has the last claim, and the page says when it's full" {
+  tab = open_tab("/")
+  for _ in 0..5 { tab.click("Add a claimant") }
+  expect tab.is_visible("The page holds up to 8 claimants.") and tab.value("Claim of H") == "300"
+  expect awards_shown(tab, :talmud) == List<Text>.filled(8, "25")
+}
+
+test "a name's field takes no more than 30 characters" {
+  tab = open_tab("/")
+  tab.type("Name of A", "x".repeat(31))
+  expect tab.value("Name of A") == "x".repeat(30)
+}
+
 test "a claim that's turned down as a button is pressed gets a notice that names it" {
   tab = open_tab("/")
   tab.type("Claim of A", each("0", "2.5", "1500000", "1e2"))

@@ -57,6 +57,17 @@ test "dragging on the chart moves the estate until the button is let go" {
   expect tab.value("Estate") == "600"
 }
 
+test "the left button moves the estate, and the right one doesn't" {
+  tab = open_tab("/")
+  chart = css(".growth")
+  tab.point_at(chart, 270.0, 100.0)
+  tab.right_click(chart)
+  expect tab.value("Estate") == "200"
+  tab.point_at(chart, 270.0, 100.0)
+  tab.pointer_down()
+  expect tab.value("Estate") == "300"
+}
+
 test "a finger moves the estate only when it lifts" {
   tab = open_blank_tab()
   tab.add_touch_screen()

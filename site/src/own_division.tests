@@ -65,6 +65,20 @@ test "the student's choice of a pair lasts until the shares change" {
   expect chosen(tab) == "B and C, changed"
 }
 
+test "this section and the close-up of a rule each keep their own pair" {
+  tab = open_tab("/")
+  tab.click("Fill in Equal losses")
+  tab.click(css(".close-up .pair[aria-label^='B and C']"))
+  expect chosen(tab) == "A and C, changed"
+  expect shown(tab, ".objection") == ["First wife objects, and would gain 50."]
+  choose(tab, "A and B")
+  expect shown(tab, ".objection") == ["First wife objects, and would gain 25."]
+  expect tab.attribute(css(".close-up .pair[aria-pressed=true]"), "aria-label")
+    == "B and C, unchanged"
+  expect tab.texts(css(".close-up .verdict"))
+    == ["The garment gives them 75 and 75, just as the Talmud rule did."]
+}
+
 test "every rule that gives the shares is named, and everyone who is favored" {
   tab = open_tab("/")
   enter(tab, "Estate", "300")
@@ -110,6 +124,19 @@ test "three settlements reach the Talmud's division" {
   expect tab.is_visible("Second wife took 5 from Third wife.")
   tab.click("Fill in Proportional")
   expect not tab.has_text(css(".hearing"), "took") and not tab.is_disabled(settle)
+}
+
+test "what a settlement did outlasts a new name and a new estate, but not a new claim" {
+  tab = open_tab("/")
+  enter_shares(tab, ["40", "60", "100"])
+  tab.click(settle)
+  tab.type("Name of B", "Leah")
+  expect shown(tab, ".settlement") == ["Leah took 20 from Third wife."]
+  enter(tab, "Estate", "300")
+  enter(tab, "Estate", "200")
+  expect shown(tab, ".settlement") == ["Leah took 20 from Third wife."]
+  enter(tab, "Claim of C", "301")
+  expect not tab.has_text(css(".hearing"), "took") and fields(tab, "Share") == ["40", "80", "80"]
 }
 
 test "a tie goes to the first pair, and a settlement may bring the Talmud's division no nearer" {

@@ -41,6 +41,16 @@ test "a share is shown in lowest terms, and one that's refused leaves it as it w
   )
 }
 
+test "the reason for refusing a share stays for ten seconds" {
+  notice = "Share of A: That is more than their claim of 100."
+  tab = open_tab("/")
+  enter(tab, "Share of A", "101")
+  wait(9s)
+  expect tab.is_visible(notice)
+  wait(2s)
+  expect not tab.is_visible(notice)
+}
+
 test "a share that would make the fractions too fine is refused" {
   tab = open_tab("/")
   enter_shares(tab, ["1/999,999,937", "1/2"])
@@ -81,6 +91,18 @@ test "changing the shares, or going into a field, stops the pouring" {
   estate = tab.value("Estate")
   wait(1s)
   expect tab.is_visible("Pour") and tab.value("Estate") == estate
+}
+
+test "a pour leaves the shares as they were" {
+  tab = open_tab("/")
+  tab.set_frame_rate(4)
+  tab.click("Fill in Talmud")
+  tab.click("Pour")
+  wait(21s)
+  expect tab.value("Estate") == "600" and fields(tab, "Share") == ["50", "75", "75"]
+  expect tab.texts(css(".gap")) == ["400 is still to be given out."]
+  enter(tab, "Estate", "200")
+  expect tab.is_visible("Nobody objects.")
 }
 
 test "the shares follow the claims and the claimants, and outlast all else but an opening" {
