@@ -2,50 +2,10 @@
 // A touch that stops a gliding page on the chart leaves the estate alone, and a tap there moves it.
 // A page test's finger never leaves the page gliding, so this drives Chromium itself.
 import assert from "node:assert/strict";
-import { spawn } from "node:child_process";
-import { once } from "node:events";
-import { mkdtemp, readFile, rm } from "node:fs/promises";
-import { createServer } from "node:http";
-import { tmpdir } from "node:os";
-import { extname, join } from "node:path";
 import { setTimeout as sleep } from "node:timers/promises";
+import { openTab } from "./chromium.mjs";
 
-const types = { ".html": "text/html", ".js": "text/javascript", ".css": "text/css" };
-const server = createServer(async (request, response) => {
-  const path = new URL(request.url, "http://localhost").pathname.replace(/\/$/, "/index.html");
-  const body = await readFile(join(process.env.SITE, path)).catch(() => null);
-  response.writeHead(body ? 200 : 404, { "content-type": types[extname(path)] ?? "text/plain" });
-  response.end(body);
-}).listen(0, "127.0.0.1");
-await once(server, "listening");
-
-// Chromium won't start its own sandbox for root.
-const profile = await mkdtemp(join(tmpdir(), "glide-"));
-const flags = ["--headless", "--remote-debugging-pipe", `--user-data-dir=${profile}`];
-if (process.getuid?.() === 0) flags.push("--no-sandbox");
-const chromium = spawn(process.env.CHROME_PATH ?? "chromium", flags, {
-  stdio: ["ignore", "ignore", "ignore", "pipe", "pipe"],
-  timeout: 300_000,
-});
-
-const waiting = new Map();
-let unread = "", sessionId;
-chromium.stdio[4].setEncoding("utf8").on("data", text => {
-  const messages = (unread + text).split("\0");
-  unread = messages.pop();
-  for (const message of messages.map(JSON.parse)) waiting.get(message.id)?.(message);
-});
-
-async function send(method, params) {
-  const id = waiting.size + 1;
-  chromium.stdio[3].write(JSON.stringify({ id, method, params, sessionId }) + "\0");
-  const { result, error } = await new Promise(resolve => waiting.set(id, resolve));
-  assert.ifError(error);
-  return result;
-}
-
-const read = async expression =>
-  (await send("Runtime.evaluate", { expression, returnByValue: true })).result.value;
+const { url, send, read, close } = await openTab();
 const estate = () => read(`document.querySelector(".size input").value`);
 const chart = () => read(`document.querySelector(".growth")?.getBoundingClientRect().toJSON()`);
 
@@ -67,7 +27,7 @@ async function flick() {
 
 // Returns false if the touch missed the chart or the glide, as it may on a busy machine.
 async function stopGlideOnChart() {
-  await send("Page.navigate", { url: `http://127.0.0.1:${server.address().port}/` });
+  await send("Page.navigate", { url });
   do await sleep(500); while (!(await chart()));
   await read(`
     scrollBy(0, ${(await chart()).top - 900});
@@ -86,8 +46,6 @@ async function stopGlideOnChart() {
 }
 
 try {
-  const { targetId } = await send("Target.createTarget", { url: "about:blank" });
-  ({ sessionId } = await send("Target.attachToTarget", { targetId, flatten: true }));
   await send("Emulation.setDeviceMetricsOverride", { width: 390, height: 800, deviceScaleFactor: 1, mobile: true });
   await send("Emulation.setTouchEmulationEnabled", { enabled: true });
 
@@ -108,8 +66,5 @@ try {
   for (let looks = 0; looks < 100 && (await estate()) === "200"; looks++) await sleep(100);
   assert.equal(await estate(), "528", "a tap on the still chart should move the estate to that point");
 } finally {
-  chromium.kill();
-  await once(chromium, "close");
-  server.close();
-  await rm(profile, { recursive: true, force: true, maxRetries: 10 });
+  await close();
 }
