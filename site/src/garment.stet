@@ -10,15 +10,34 @@ pub spec fn doubled_share(first: Int, second: Int, garment: Int) -> Int {
   2 * to_first + (garment - to_first - to_second)
 }
 
-// If two claimants pooled their awards and split that as a garment, `one` would get the same again.
+// Twice what `who` would get, in the division's parts, if they and `rival` pooled their awards and
+// split that as a garment.
+pub spec fn doubled_share_in(division: Division, who: Size, rival: Size) -> Int {
+  require who < division.parts.size and rival < division.parts.size
+
+  doubled_share(
+    division.amounts[who] * division.denominator,
+    division.amounts[rival] * division.denominator,
+    division.parts[who] + division.parts[rival],
+  )
+}
+
+// Whether that would give `one` the same again.
 pub spec fn keeps_garment_rule(division: Division, one: Size, other: Size) -> Bool {
   require one < division.parts.size and other < division.parts.size
 
-  2 * division.parts[one] == doubled_share(
-    division.amounts[one] * division.denominator,
-    division.amounts[other] * division.denominator,
-    division.parts[one] + division.parts[other],
-  )
+  2 * division.parts[one] == doubled_share_in(division, one, other)
+}
+
+// A pair's pooled awards, cut into what's conceded to each and what's contested. These are counted
+// in the division's parts.
+data Cut { whole: Int, to_one: Int, to_other: Int, contested: Int }
+
+fn cut_between(division: Division, one: Size, other: Size) -> Cut {
+  whole = division.parts[one] + division.parts[other]
+  to_one = max(whole - division.amounts[other] * division.denominator, 0)
+  to_other = max(whole - division.amounts[one] * division.denominator, 0)
+  Cut { whole, to_one, to_other, contested: whole - to_one - to_other }
 }
 
 // One claimant's side of a garment: what the other concedes to them, and what they end up with.
@@ -41,23 +60,23 @@ pub fn pool(division: Division, one: Size, other: Size) -> Garment {
   claim result.matches_awards == keeps_garment_rule(division, one, other)
   claim never panics
 
-  // These are counted in parts, of which `per_zuz` make a zuz.
-  spec per_zuz = division.denominator
+  // These are counted in parts, of which `unit` make a zuz.
+  spec unit = division.denominator
   spec pooled = division.parts[one] + division.parts[other]
-  spec first = division.amounts[one] * per_zuz
-  spec second = division.amounts[other] * per_zuz
-  claim result.whole.is_ratio(pooled, per_zuz)
+  spec first = division.amounts[one] * unit
+  spec second = division.amounts[other] * unit
+  claim result.whole.is_ratio(pooled, unit)
 
   // Each is conceded whatever the other doesn't claim of the garment.
-  claim result.first.conceded.is_ratio(pooled - min(second, pooled), per_zuz)
-  claim result.second.conceded.is_ratio(pooled - min(first, pooled), per_zuz)
+  claim result.first.conceded.is_ratio(pooled - min(second, pooled), unit)
+  claim result.second.conceded.is_ratio(pooled - min(first, pooled), unit)
 
   // What's contested is where their claims on it overlap.
   spec overlap = min(first, pooled) + min(second, pooled) - pooled
-  claim result.contested.is_ratio(overlap, per_zuz)
-  claim result.half_of_contested.is_ratio(overlap, 2 * per_zuz)
-  claim result.first.share.is_ratio(doubled_share(first, second, pooled), 2 * per_zuz)
-  claim result.second.share.is_ratio(doubled_share(second, first, pooled), 2 * per_zuz)
+  claim result.contested.is_ratio(overlap, unit)
+  claim result.half_of_contested.is_ratio(overlap, 2 * unit)
+  claim result.first.share.is_ratio(doubled_share_in(division, one, other), 2 * unit)
+  claim result.second.share.is_ratio(doubled_share_in(division, other, one), 2 * unit)
 
   claim result.are_paid_in_full
     == (division.parts[one] == first and division.parts[other] == second)
@@ -65,41 +84,31 @@ pub fn pool(division: Division, one: Size, other: Size) -> Garment {
   // That's the only way for a garment to be uncontested, so no other pair is told to halve nothing.
   claim result.are_paid_in_full == (overlap == 0 and pooled > 0)
 
-  unit = division.denominator
-  whole = division.parts[one] + division.parts[other]
-  to_one = conceded_by(division, other, whole)
-  to_other = conceded_by(division, one, whole)
-  contested = whole - to_one - to_other
+  Cut { whole, to_one, to_other, contested } = cut_between(division, one, other)
+  claimed = Int(division.amounts[one]) + division.amounts[other]
   Garment {
-    whole: Fraction(whole, unit),
-    contested: Fraction(contested, unit),
-    half_of_contested: Fraction(contested, 2 * unit),
-    first: side(to_one, contested, unit),
-    second: side(to_other, contested, unit),
+    whole: Fraction(whole, division.denominator),
+    contested: Fraction(contested, division.denominator),
+    half_of_contested: Fraction(contested, 2 * division.denominator),
+    first: side(to_one, contested, division.denominator),
+    second: side(to_other, contested, division.denominator),
     matches_awards: 2 * to_one + contested == 2 * division.parts[one],
-    are_paid_in_full: whole == division.amounts[one] * unit + division.amounts[other] * unit,
+    are_paid_in_full: whole == claimed * division.denominator,
   }
 }
 
-fn conceded_by(division: Division, who: Size, garment: Int) -> Int {
-  max(garment - division.amounts[who] * division.denominator, 0)
+fn side(conceded: Int, contested: Int, unit: Int) -> Side {
+  Side { conceded: Fraction(conceded, unit), share: Fraction(2 * conceded + contested, 2 * unit) }
 }
 
 // Twice what `one` would gain by the garment rule, in parts. It's negative if `other` would gain.
 pub fn doubled_gain(division: Division, one: Size, other: Size) -> Int {
   require one < division.parts.size and other < division.parts.size
-  claim 2 * division.parts[one] + result == doubled_share(
-    division.amounts[one] * division.denominator,
-    division.amounts[other] * division.denominator,
-    division.parts[one] + division.parts[other],
-  )
-
+  claim 2 * division.parts[one] + result == doubled_share_in(division, one, other)
   claim never panics
 
-  whole = division.parts[one] + division.parts[other]
-  to_one = conceded_by(division, other, whole)
-  contested = whole - to_one - conceded_by(division, one, whole)
-  2 * to_one + contested - 2 * division.parts[one]
+  cut = cut_between(division, one, other)
+  2 * cut.to_one + cut.contested - 2 * division.parts[one]
 }
 
 // The verdict never contradicts the figures beside it: a pair passes just when the shares that a
@@ -111,11 +120,8 @@ pub proof fn the_verdict_fits_the_shares(division: Division, one: Size, other: S
   claim worked.matches_awards == (worked.first.share == division.award(one))
   claim worked.matches_awards == (worked.second.share == division.award(other))
 
-  spec unit = division.denominator
-  spec pooled = division.parts[one] + division.parts[other]
-  spec doubled = doubled_share(division.amounts[one] * unit, division.amounts[other] * unit, pooled)
-  is_the_award(worked.first.share, doubled, division, one)
-  is_the_award(worked.second.share, 2 * pooled - doubled, division, other)
+  is_the_award(worked.first.share, doubled_share_in(division, one, other), division, one)
+  is_the_award(worked.second.share, doubled_share_in(division, other, one), division, other)
 }
 
 proof fn is_the_award(share: Fraction, doubled: Int, division: Division, who: Size) {
@@ -138,10 +144,6 @@ pub proof fn a_garment_is_shared_fairly(first: Int, second: Int, garment: Int) {
   require first >= 0 and second >= 0 and 0 <= garment <= first + second
   claim doubled_share(first, second, garment) + doubled_share(second, first, garment) == 2 * garment
   claim 0 <= doubled_share(first, second, garment) <= 2 * first
-}
-
-fn side(conceded: Int, contested: Int, unit: Int) -> Side {
-  Side { conceded: Fraction(conceded, unit), share: Fraction(2 * conceded + contested, 2 * unit) }
 }
 
 pub data Pair { one: Size, other: Size }

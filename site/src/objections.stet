@@ -2,7 +2,7 @@
 import ./amounts { max_amount, max_claimants, max_denominator }
 import ./division { Division, divide }
 import ./fraction { Fraction }
-import ./garment { Pair, doubled_gain, doubled_share, keeps_garment_rule, pairs_among }
+import ./garment { Pair, doubled_gain, doubled_share_in, keeps_garment_rule, pairs_among }
 import ./vessels { Rule }
 
 // The garment rule would take `gain` from `rival`, and give it to `objector`.
@@ -12,9 +12,7 @@ pub data Objection { objector: Size, rival: Size, gain: Fraction }
 spec fn rise(division: Division, who: Size, rival: Size) -> Int {
   require who < division.parts.size and rival < division.parts.size
 
-  own = division.amounts[who] * division.denominator
-  other = division.amounts[rival] * division.denominator
-  doubled_share(own, other, division.parts[who] + division.parts[rival]) - 2 * division.parts[who]
+  doubled_share_in(division, who, rival) - 2 * division.parts[who]
 }
 
 spec fn largest_rise(division: Division, pair: Pair) -> Int {

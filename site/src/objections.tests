@@ -13,10 +13,10 @@ type Picks = List<u8?> where it.size <= 8
 
 // The garment rule by its three ranges: they halve a small garment, halve what's missing from a
 // large one, and in between the smaller claim gets half of itself.
-fn garment_share(own: Int, rival: Int, garment: Int) -> Int {
-  if garment <= min(own, rival) { return garment / 2 }
-  if garment >= max(own, rival) { return own - (own + rival - garment) / 2 }
-  if own < rival { own / 2 } else { garment - rival / 2 }
+fn garment_share(own: Int, other: Int, garment: Int) -> Int {
+  if garment <= min(own, other) { return garment / 2 }
+  if garment >= max(own, other) { return own - (own + other - garment) / 2 }
+  if own < other { own / 2 } else { garment - other / 2 }
 }
 
 fn gain_of(who: Size, rival: Size, amounts: [Amount], held: [Int]) -> Int {

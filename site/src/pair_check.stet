@@ -3,7 +3,7 @@ import icons { Icon }
 import ./dispute { Dispute, letter }
 import ./division { Division }
 import ./fraction { Fraction }
-import ./garment { Garment, Pair, Side, pairs_among, pool }
+import ./garment { Garment, Pair, pairs_among, pool }
 import ./labels { Exact, Name, Seal }
 import ./vessels { Rule }
 import ./wording
@@ -77,8 +77,8 @@ view Working(source: Str, dispute: Dispute, division: Division, pair: Pair) {
     <Cloth worked={worked} pair={pair} award={division.award(pair.one)}/>
     <ol class="steps">
       <li>"Together they hold " <Exact number={worked.whole}/> ". That is the garment."</li>
-      <Concession dispute={dispute} who={pair.one} rival={worked.second}/>
-      <Concession dispute={dispute} who={pair.other} rival={worked.first}/>
+      <Concession dispute={dispute} who={pair.one} conceded={worked.second.conceded}/>
+      <Concession dispute={dispute} who={pair.other} conceded={worked.first.conceded}/>
       if worked.are_paid_in_full {
         <li>"Both are paid in full, so nothing is contested."</li>
       } else {
@@ -105,15 +105,16 @@ view Working(source: Str, dispute: Dispute, division: Division, pair: Pair) {
   }
 }
 
-view Concession(dispute: Dispute, who: Size, rival: Side) {
+// What `who` concedes to the other of the pair.
+view Concession(dispute: Dispute, who: Size, conceded: Fraction) {
   amount = dispute.claimants[who].amount.with_commas()
 
   <li>
     <Name dispute={dispute} who={who}/>
-    if rival.conceded.numerator == 0 {
+    if conceded.numerator == 0 {
       " claims {amount}, and so concedes nothing."
     } else {
-      " claims only {amount}, and so concedes " <Exact number={rival.conceded}/> "."
+      " claims only {amount}, and so concedes " <Exact number={conceded}/> "."
     }
   </li>
 }

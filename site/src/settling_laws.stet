@@ -3,7 +3,7 @@
 import ./denominators { common_denominator }
 import ./division { Division, divide }
 import ./fraction { Fraction }
-import ./garment { Pair, doubled_share, keeps_garment_rule, pool }
+import ./garment { Pair, doubled_share, doubled_share_in, keeps_garment_rule }
 import ./laws
 import ./objections { has_awards_of, must_change_hands, objection_in, shortfalls }
 import ./shares { Shares, has_value, parts_of }
@@ -75,7 +75,7 @@ pub proof fn settling_never_sets_back(
   pair: Pair,
   after: Shares,
 ) {
-  require before.make(division) and pair.one < pair.other < before.fields.size
+  require before.are_awards_of(division) and pair.one < pair.other < before.fields.size
   require after.amounts == before.amounts and after.fields == before.settled(division, pair)
   claim after.balance(division.estate) is :exact(settled)
     and objection_in(settled, pair) is none
@@ -111,10 +111,10 @@ pub proof fn settling_never_sets_back(
 // The lemmas below are steps toward those laws.
 
 // How much more `who` gets in one division than in another, over both denominators.
-spec fn lead(division: Division, rival: Division, who: Size) -> Int {
-  require who < division.parts.size and who < rival.parts.size
+spec fn lead(division: Division, alternative: Division, who: Size) -> Int {
+  require who < division.parts.size and who < alternative.parts.size
 
-  division.parts[who] * rival.denominator - rival.parts[who] * division.denominator
+  division.parts[who] * alternative.denominator - alternative.parts[who] * division.denominator
 }
 
 // The garment rule is the same in any unit.
@@ -129,42 +129,42 @@ proof fn passes_in_finer_parts(division: Division, one: Size, other: Size, facto
   require one < division.parts.size and other < division.parts.size and factor > 0
 
   spec unit = division.denominator * factor
-  spec (own, rival) = (division.parts[one] * factor, division.parts[other] * factor)
+  spec (first, second) = (division.amounts[one] * unit, division.amounts[other] * unit)
+  spec (own, others) = (division.parts[one] * factor, division.parts[other] * factor)
   claim keeps_garment_rule(division, one, other)
-    == (2 * own
-      == doubled_share(division.amounts[one] * unit, division.amounts[other] * unit, own + rival))
+    == (2 * own == doubled_share(first, second, own + others))
 }
 
-proof fn equal_awards_pass_alike(division: Division, rival: Division, one: Size, other: Size) {
-  require division.amounts == rival.amounts and one < other < division.parts.size
-  require lead(division, rival, one) == 0 and lead(division, rival, other) == 0
-  claim keeps_garment_rule(division, one, other) == keeps_garment_rule(rival, one, other)
+proof fn equal_awards_pass_alike(division: Division, alternative: Division, one: Size, other: Size) {
+  require division.amounts == alternative.amounts and one < other < division.parts.size
+  require lead(division, alternative, one) == 0 and lead(division, alternative, other) == 0
+  claim keeps_garment_rule(division, one, other) == keeps_garment_rule(alternative, one, other)
 
-  passes_in_finer_parts(division, one, other, rival.denominator)
-  passes_in_finer_parts(rival, one, other, division.denominator)
+  passes_in_finer_parts(division, one, other, alternative.denominator)
+  passes_in_finer_parts(alternative, one, other, division.denominator)
 }
 
 // A larger garment gives neither of a pair less. So if they pass in two divisions, it can't be that
 // one of them does better in the first, and the other in the second.
-proof fn a_pair_moves_together(division: Division, rival: Division, one: Size, other: Size) {
-  require division.amounts == rival.amounts and one < other < division.parts.size
-  require keeps_garment_rule(division, one, other) and keeps_garment_rule(rival, one, other)
+proof fn a_pair_moves_together(division: Division, alternative: Division, one: Size, other: Size) {
+  require division.amounts == alternative.amounts and one < other < division.parts.size
+  require keeps_garment_rule(division, one, other) and keeps_garment_rule(alternative, one, other)
 
-  spec (first, second) = (lead(division, rival, one), lead(division, rival, other))
+  spec (first, second) = (lead(division, alternative, one), lead(division, alternative, other))
   claim (first >= 0 and second >= 0) or (first <= 0 and second <= 0)
 
-  passes_in_finer_parts(division, one, other, rival.denominator)
-  passes_in_finer_parts(rival, one, other, division.denominator)
+  passes_in_finer_parts(division, one, other, alternative.denominator)
+  passes_in_finer_parts(alternative, one, other, division.denominator)
 }
 
 // Of two different divisions of one estate, each gives someone more than the other does.
-proof fn someone_leads(division: Division, rival: Division) {
-  require division.amounts == rival.amounts and division.estate == rival.estate
-  require any who in 0..division.parts.size { lead(division, rival, who) != 0 }
-  claim any who in 0..division.parts.size { lead(division, rival, who) > 0 }
+proof fn someone_leads(division: Division, alternative: Division) {
+  require division.amounts == alternative.amounts and division.estate == alternative.estate
+  require any who in 0..division.parts.size { lead(division, alternative, who) != 0 }
+  claim any who in 0..division.parts.size { lead(division, alternative, who) > 0 }
 
-  if every who in 0..division.parts.size { lead(division, rival, who) <= 0 } {
-    compare_sums(division.parts, rival.denominator, rival.parts, division.denominator)
+  if every who in 0..division.parts.size { lead(division, alternative, who) <= 0 } {
+    compare_sums(division.parts, alternative.denominator, alternative.parts, division.denominator)
   }
 }
 
@@ -177,9 +177,7 @@ spec fn is_settlement(division: Division, pair: Pair, parts: [Int], unit: Int) -
   }
 
   pooled = division.parts[one] + division.parts[other]
-  doubled =
-    doubled_share(division.amounts[one] * old_unit, division.amounts[other] * old_unit, pooled)
-  2 * parts[one] * old_unit == doubled * unit
+  2 * parts[one] * old_unit == doubled_share_in(division, one, other) * unit
     and (parts[one] + parts[other]) * old_unit == pooled * unit
     and every who in 0..parts.size {
       who == one or who == other or parts[who] * old_unit == division.parts[who] * unit
@@ -193,7 +191,7 @@ proof fn parts_after_settling(
   parts: [Int],
   unit: Int,
 ) {
-  require before.make(division) and pair.one < pair.other < before.fields.size
+  require before.are_awards_of(division) and pair.one < pair.other < before.fields.size
 
   spec fields = before.settled(division, pair)
 
@@ -203,11 +201,8 @@ proof fn parts_after_settling(
   claim is_settlement(division, pair, parts, unit)
 
   spec (one, other, old_unit) = (pair.one, pair.other, division.denominator)
-  spec pooled = division.parts[one] + division.parts[other]
-  spec doubled =
-    doubled_share(division.amounts[one] * old_unit, division.amounts[other] * old_unit, pooled)
-  same_value(fields[one], parts[one], unit, doubled, 2 * old_unit)
-  same_value(fields[other], parts[other], unit, 2 * pooled - doubled, 2 * old_unit)
+  same_value(fields[one], parts[one], unit, doubled_share_in(division, one, other), 2 * old_unit)
+  same_value(fields[other], parts[other], unit, doubled_share_in(division, other, one), 2 * old_unit)
   prove every who in 0..parts.size {
     if who != one and who != other { parts[who] * old_unit == division.parts[who] * unit }
   } by {

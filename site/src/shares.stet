@@ -3,7 +3,7 @@ import ./amounts { Amount, Estate, is_contested, max_amount, max_claimants, max_
 import ./denominators { common_denominator, is_common, is_too_fine }
 import ./division { Division }
 import ./fraction { Fraction }
-import ./garment { Pair, doubled_share, pool }
+import ./garment { Pair, doubled_share_in, pool }
 
 pub type Refusal = unreadable | over_claim | too_fine
 
@@ -84,8 +84,7 @@ pub fn Shares.remove(edit self, who: Size) {
   _ = @fields.remove(who)
 }
 
-// Whether these shares are the awards of `division`.
-pub spec fn Shares.make(self, division: Division) -> Bool {
+pub spec fn Shares.are_awards_of(self, division: Division) -> Bool {
   division.amounts == @amounts and every who in 0..@fields.size {
     has_value(@fields[who], division.parts[who], division.denominator)
   }
@@ -114,7 +113,7 @@ pub type Balance = short(Fraction) | over(Fraction) | exact(Division)
 
 pub fn Shares.balance(self, estate: Estate) -> Balance {
   require is_contested(@amounts, estate)
-  claim if result is :exact(division) { @make(division) and division.estate == estate }
+  claim if result is :exact(division) { @are_awards_of(division) and division.estate == estate }
   claim common_denominator(@fields) is some(unit) and match result {
     :short(gap) => gap.numerator > 0 and gap.is_ratio(estate * unit - @total_in(unit), unit)
     :over(gap) => gap.numerator > 0 and gap.is_ratio(@total_in(unit) - estate * unit, unit)
@@ -149,14 +148,14 @@ fn parts_in(field: Fraction?, unit: Int) -> Int {
 
 // The fields, once a pair have their garment shares and the others are left alone.
 pub spec fn Shares.settled(self, division: Division, pair: Pair) -> [Fraction?] {
-  require @make(division) and pair.one < pair.other < @fields.size
+  require @are_awards_of(division) and pair.one < pair.other < @fields.size
 
   worked = pool(division, pair.one, pair.other)
   @fields.with_item_at(pair.one, worked.first.share).with_item_at(pair.other, worked.second.share)
 }
 
 pub fn Shares.settle(edit self, division: Division, pair: Pair) {
-  proved require @make(division) and pair.one < pair.other < @fields.size
+  proved require @are_awards_of(division) and pair.one < pair.other < @fields.size
 
   spec wanted = (old self).settled(division, pair)
   claim succeeds == not is_too_fine(wanted)
@@ -180,14 +179,8 @@ proof fn garment_share_is_within_the_claim(
   share: Fraction,
 ) {
   require who < division.parts.size and rival < division.parts.size
-
-  spec unit = division.denominator
-  spec pooled = division.parts[who] + division.parts[rival]
-  spec doubled = doubled_share(division.amounts[who] * unit, division.amounts[rival] * unit, pooled)
-
-  require share.is_ratio(doubled, 2 * unit)
-
+  require share.is_ratio(doubled_share_in(division, who, rival), 2 * division.denominator)
   claim is_within(share, division.amounts[who])
 
-  prove doubled <= 2 * division.amounts[who] * unit
+  prove doubled_share_in(division, who, rival) <= 2 * division.amounts[who] * division.denominator
 }
