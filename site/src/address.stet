@@ -7,24 +7,11 @@ import widgets/toasts
 import ./classics
 import ./dispute { Dispute }
 import ./notation { read_share, write_share }
-import ./shares { Shares }
 import ./study
-
-pub data Link { dispute: Dispute, shares: Shares }
-
-live on_the_page = Link { dispute: study.current, shares: study.proposal }
+import ./work { Work }
 
 // What the page starts with.
-pub fn start() -> Link {
-  dispute = classics.opening.dispute
-  linked() else Link { dispute, shares: Shares.empty(dispute.amounts()) }
-}
-
-// What the address holds, or none if it's damaged.
-fn linked() -> Link? {
-  dispute = try linked_dispute()
-  Link { shares: try linked_shares(dispute), dispute }
-}
+pub fn start() -> Work { linked() else Work(classics.opening.dispute) }
 
 // An address that holds no dispute stands for the opening case.
 fn linked_dispute() -> Dispute? {
@@ -32,17 +19,18 @@ fn linked_dispute() -> Dispute? {
   json.try_decode<Dispute>(text)
 }
 
-// The address has each field's text, which is held to the same rules as if it had been typed.
-fn linked_shares(dispute: Dispute) -> Shares? {
-  var shares = Shares.empty(dispute.amounts())
-  text = router.query("shares") else return shares
+// What the address holds, or none if it's damaged. It has the text of each share's field, which is
+// held to the same rules as if it had been typed.
+fn linked() -> Work? {
+  var work = Work(try linked_dispute())
+  text = router.query("shares") else return work
   texts = try json.try_decode<List<Text>>(text)
-  if texts.size != shares.fields.size { return none }
+  if texts.size != work.shares.size { return none }
   for who, share in texts {
-    shares.set(who, read_share(share)) catch _ { return none }
+    work.set_share(who, read_share(share)) catch _ { return none }
   }
 
-  shares
+  work
 }
 
 // This comes before the task that writes over the link.
@@ -57,7 +45,7 @@ task report_a_damaged_link {
 }
 
 task follow_the_page {
-  restart on @on_the_page
+  restart on study.work
 
   catch_up()
 }
@@ -66,19 +54,19 @@ task follow_the_page {
 action catch_up() {
   skip if running
 
-  while linked() != @on_the_page {
+  while linked() != study.work {
     write()
     await sleep(400ms)
   }
 }
 
 fn write() {
-  if linked() == @on_the_page { return }
+  if linked() == study.work { return }
   case = json.encode(study.current)
-  if study.proposal.is_empty() {
-    router.replace("?case={case}")
+  if study.work.has_shares() {
+    router.replace("?case={case}&shares={json.encode(study.shares.map(write_share))}")
   } else {
-    router.replace("?case={case}&shares={json.encode(study.proposal.fields.map(write_share))}")
+    router.replace("?case={case}")
   }
 }
 

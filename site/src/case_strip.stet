@@ -3,7 +3,6 @@ import icons { Icon }
 import widgets/dialog
 import ./address
 import ./cases
-import ./shelf { SavedCase }
 import ./study
 
 pub view CaseStrip() {
@@ -49,7 +48,7 @@ view SaveDialog(on.close) {
 
   fn save() {
     if @title.is_blank() { return }
-    if cases.save(SavedCase { title: @title.trim(), dispute: study.current }) { on.close() }
+    if cases.save(@title.trim()) { on.close() }
   }
 
   <dialog.Dialog aria-label="Save this case" on.close={on.close()}>

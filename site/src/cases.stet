@@ -26,14 +26,15 @@ pub fn open(case: Case) {
   Window.scroll_to("top")
 }
 
-// Returns false if the browser wouldn't keep it, in which case the student has been told so.
-pub fn save(case: SavedCase) -> Bool {
-  if not shelve(case) {
-    warn("This browser wouldn’t keep “{case.title}”, so it isn’t saved.")
+// Saves the dispute that's on the page. Returns false if the browser wouldn't keep it, in which
+// case the student has been told so.
+pub fn save(title: Str) -> Bool {
+  if not shelve(SavedCase { title, dispute: study.current }) {
+    warn("This browser wouldn’t keep “{title}”, so it isn’t saved.")
     return false
   }
 
-  study.head_with(:saved(case))
+  study.entitle(title)
   toasts.show("Saved under “Your cases”.")
   true
 }

@@ -2,6 +2,7 @@
 import ./classics { Classic }
 import ./dispute { Dispute }
 import ./shelf { SavedCase }
+import ./work { Work }
 
 pub type Case = classic(Classic) | saved(SavedCase)
 
@@ -12,44 +13,66 @@ fn Case.dispute(self) -> Dispute {
   }
 }
 
-// A dispute, and the case that it goes by. `lost` has the cases that were deleted while they headed
-// the page, since the student last opened or saved one.
-pub type Headed { pub readonly dispute: Dispute, pub readonly case: Case?, lost: List<SavedCase> }
+// A student's work, and the case that it goes by. `lost` has the cases that were deleted while they
+// headed the page, since the student last opened or saved one.
+pub type Headed { pub readonly work: Work, pub readonly case: Case?, lost: List<SavedCase> }
   // The heading never names a case whose names or claims differ from those on the page.
-  claim if @case is some(case) { case.dispute().claimants == @dispute.claimants }
+  claim if @case is some(case) { case.dispute().claimants == @work.dispute.claimants }
+
+pub spec fn differs_only_in_estate(before: Headed, after: Headed) -> Bool {
+  after.work.dispute.claimants == before.work.dispute.claimants
+    and after.work.shares == before.work.shares
+    and after.case == before.case
+    and after.lost == before.lost
+}
+
+pub spec fn differs_only_in_shares(before: Headed, after: Headed) -> Bool {
+  after.work.dispute == before.work.dispute
+    and after.case == before.case
+    and after.lost == before.lost
+}
 
 pub fn Headed.opened(case: Case) -> Headed {
-  claim result.case == case and result.dispute == case.dispute() and result.lost.is_empty()
+  claim result.case == case and result.work == Work(case.dispute()) and result.lost.is_empty()
 
-  Headed { dispute: case.dispute(), case, lost: [] }
+  Headed { work: Work(case.dispute()), case, lost: [] }
 }
 
-pub fn Headed.guessed(take dispute: Dispute, saved: [SavedCase]) -> Headed {
-  claim result.case == likeliest(dispute, saved) and result.dispute == dispute
+pub fn Headed.guessed(take work: Work, saved: [SavedCase]) -> Headed {
+  claim result.case == likeliest(work.dispute, saved) and result.work == work
   claim result.lost.is_empty()
 
-  Headed { case: likeliest(dispute, saved), dispute, lost: [] }
+  Headed { case: likeliest(work.dispute, saved), work, lost: [] }
 }
 
-pub fn Headed.revise(edit self, dispute: Dispute, saved: [SavedCase]) {
-  claim @dispute == dispute and @lost == old @lost
+// For when the dispute has just been saved under `title`.
+pub fn Headed.entitle(edit self, title: Str) {
+  claim @case == Case.saved(SavedCase { title, dispute: @work.dispute })
+  claim @work == old @work and @lost.is_empty()
 
-  // Moving the estate never changes the heading.
+  @case = :saved(SavedCase { title, dispute: @work.dispute })
+  @lost.clear()
+}
+
+pub fn Headed.revise(edit self, take work: Work, saved: [SavedCase]) {
+  claim @work == work and @lost == old @lost
+
+  // Moving the estate never changes the heading, and nor does changing a share.
   claim @case
-    == if dispute.claimants == old @dispute.claimants {
+    == if work.dispute.claimants == old @work.dispute.claimants {
       old @case
     } else {
-      likeliest(dispute, saved)
+      likeliest(work.dispute, saved)
     }
 
-  if dispute.claimants != @dispute.claimants { @case = likeliest(dispute, saved) }
-  @dispute = dispute
+  if work.dispute.claimants != @work.dispute.claimants { @case = likeliest(work.dispute, saved) }
+  @work = work
 }
 
 pub fn Headed.choose_again(edit self, saved: [SavedCase]) {
-  claim @case == likeliest(@dispute, saved) and @dispute == old @dispute and @lost == old @lost
+  claim @case == likeliest(@work.dispute, saved) and @work == old @work and @lost == old @lost
 
-  @case = likeliest(@dispute, saved)
+  @case = likeliest(@work.dispute, saved)
 }
 
 // For when the saved cases have changed, in any tab. A heading stays for as long as its case is
@@ -57,8 +80,9 @@ pub fn Headed.choose_again(edit self, saved: [SavedCase]) {
 pub fn Headed.follow(edit self, saved: [SavedCase]) {
   spec is_there = old @case is some(case) and (if case is :saved(it) { saved.has(it) })
   spec is_one_back = any case in old @lost { saved.has(case) }
-  claim @dispute == old @dispute
-  claim @case == if is_there and not is_one_back { old @case } else { likeliest(@dispute, saved) }
+  claim @work == old @work
+  claim @case
+    == if is_there and not is_one_back { old @case } else { likeliest(@work.dispute, saved) }
   claim every case: SavedCase {
     @lost.has(case)
       == (not saved.has(case) and ((old @lost).has(case) or old @case == Case.saved(case)))
@@ -71,7 +95,7 @@ pub fn Headed.follow(edit self, saved: [SavedCase]) {
     must_choose = true
   }
 
-  if must_choose { @case = likeliest(@dispute, saved) }
+  if must_choose { @case = likeliest(@work.dispute, saved) }
 }
 
 // `saved` has the newest first.

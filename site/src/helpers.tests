@@ -2,9 +2,9 @@ import json
 import test_tabs { BrowserTab, css, open_blank_tab }
 import ./amounts { Amount, Estate }
 import ./dispute { Claimant, Dispute, letter }
-import ./notation { read_share, write_share }
-import ./shares { Shares }
+import ./notation { read_share }
 import ./vessels { Rule }
+import ./work { Work }
 
 // A dispute whose claimants have no names.
 pub fn dispute_of(amounts: [Amount], estate: Estate) -> Dispute {
@@ -12,13 +12,11 @@ pub fn dispute_of(amounts: [Amount], estate: Estate) -> Dispute {
   Dispute.of(claimants, estate) else panic("the test's dispute isn't valid")
 }
 
-pub fn shares_of(amounts: [Amount], texts: [Str]) -> Shares {
-  var shares = Shares.empty(amounts)
-  for who, text in texts { shares.set(who, read_share(text)) }
-  shares
+pub fn work_of(amounts: [Amount], estate: Estate, shares: [Str]) -> Work {
+  var work = Work(dispute_of(amounts, estate))
+  for who, text in shares { work.set_share(who, read_share(text)) }
+  work
 }
-
-pub fn written(shares: Shares) -> List<Text> { shares.fields.map(write_share) }
 
 pub fn open_touch_tab(address: Str = "/", width: Int = 390, height: Int = 800) -> BrowserTab {
   tab = open_blank_tab()

@@ -1,7 +1,7 @@
 // Reads a share that's written as awards are, such as 75, 1/2 or 6,666 2/3.
 import big { Nat }
 import ./fraction { Fraction }
-import ./shares { Refusal }
+import ./work { Refusal }
 
 // Blank text is an empty field, which is none. The numbers may be of any size, since it's only in
 // lowest terms that a share can be too fine.

@@ -1,6 +1,8 @@
 // Compares objecting and settling with a plain model, in which a zuz has 512 parts throughout.
 import ./amounts { Amount }
-import ./shares { Shares }
+import ./balance { balance_of }
+import ./helpers { dispute_of }
+import ./work { Work }
 
 const unit = 512
 
@@ -43,12 +45,12 @@ test "objections and settlements agree with a plain model" (seats: Seats, picks:
 
   estate = halves.sum() / 2
   var held = halves.map(it => it * unit / 2)
-  var shares = Shares.empty(amounts)
-  for who, half in halves { shares.set(who, Fraction(half, 2)) }
+  var work = Work(dispute_of(amounts, estate))
+  for who, half in halves { work.set_share(who, Fraction(half, 2)) }
   talmud = divide(:talmud, amounts, estate)
 
   for pick in picks {
-    :exact(division) = shares.balance(estate) else panic("the shares add up")
+    :exact(division) = balance_of(work) else panic("the shares add up")
     all = objections_to(amounts, held)
     loudest = all.sorted_by(it => -it.1.abs())[0]
     expect loudest_pair(division) == loudest.0
@@ -71,9 +73,9 @@ test "objections and settlements agree with a plain model" (seats: Seats, picks:
       expect objection?.objector == pair.other and objection?.rival == pair.one
     }
 
-    shares.settle(division, pair)
+    work.settle(division, pair)
     held[pair.one] += gain
     held[pair.other] -= gain
-    expect shares.fields == held.map(it => some(Fraction(it, unit)))
+    expect work.shares == held.map(it => some(Fraction(it, unit)))
   }
 }

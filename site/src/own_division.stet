@@ -1,4 +1,5 @@
 // The section in which a student proposes a division, and hears who objects.
+import ./balance { balance_of }
 import ./dispute { Dispute }
 import ./division { Division }
 import ./favor
@@ -11,7 +12,7 @@ import ./vessels { Rule }
 import ./wording
 
 pub view OwnDivision() {
-  live balance = study.proposal.balance(study.current.estate)
+  live balance = balance_of(study.work)
 
   <section class="chapter own-division">
     <hgroup>

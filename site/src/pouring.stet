@@ -9,11 +9,14 @@ const pouring_ms = 12_000.0
 task pour {
   run while study.is_pouring
 
-  // It makes no new dispute or heading except by `pour_to`, since that takes one of these four.
+  // It changes the work and the heading only by `pour_to`. These are all of heading.stet's ways to
+  // make or change a Headed.
   claim never uses Headed.revise except [study.pour_to]
   claim never uses Headed.opened
   claim Headed.guessed never called
   claim Headed.follow never called
+  claim never uses Headed.entitle
+  claim never uses Headed.choose_again
 
   total = study.current.total()
   var poured = F64(study.current.estate)

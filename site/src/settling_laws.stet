@@ -1,12 +1,13 @@
 // What objecting and settling promise, for every division that a student can make. Nothing here
 // runs.
+import ./balance { balance_of, parts_left, parts_of }
 import ./denominators { common_denominator }
 import ./division { Division, divide }
 import ./fraction { Fraction }
 import ./garment { Pair, doubled_share, doubled_share_in, keeps_garment_rule }
 import ./laws
 import ./objections { has_awards_of, must_change_hands, objection_in, shortfalls }
-import ./shares { Shares, has_value, parts_of }
+import ./work { Work, has_value }
 
 // Nobody objects just when the shares are the Talmud's awards, and just then nothing must change
 // hands.
@@ -67,32 +68,27 @@ pub proof fn only_the_talmud_survives(division: Division) {
 }
 
 // After a settlement the shares still add up to the estate, the pair have no objection left, and no
-// more must change hands than before. That they're exact and within the claims is true of all
-// Shares.
-pub proof fn settling_never_sets_back(
-  before: Shares,
-  division: Division,
-  pair: Pair,
-  after: Shares,
-) {
-  require before.are_awards_of(division) and pair.one < pair.other < before.fields.size
-  require after.amounts == before.amounts and after.fields == before.settled(division, pair)
-  claim after.balance(division.estate) is :exact(settled)
+// more must change hands than before. That they're exact and within the claims is true of any
+// Work.
+pub proof fn settling_never_sets_back(before: Work, division: Division, pair: Pair, after: Work) {
+  require before.is_divided_as(division) and pair.one < pair.other < before.shares.size
+  require after.dispute == before.dispute and after.shares == before.settled(division, pair)
+  claim balance_of(after) is :exact(settled)
     and objection_in(settled, pair) is none
     and not must_change_hands(settled).is_more_than(must_change_hands(division))
 
-  if common_denominator(after.fields) is some(unit) {
-    spec parts = after.fields.map(field => parts_of(field, unit))
-    prove every who in 0..parts.size { has_value(after.fields[who], parts[who], unit) } by {
-      shares.parts_have_the_value(after.fields[who], unit)
+  if common_denominator(after.shares) is some(unit) {
+    spec parts = after.shares.map(field => parts_of(field, unit))
+    prove every who in 0..parts.size { has_value(after.shares[who], parts[who], unit) } by {
+      balance.parts_have_the_value(after.shares[who], unit)
     }
 
     parts_after_settling(before, division, pair, parts, unit)
     the_total_is_kept(division, pair, parts, unit)
-    prove after.total_in(unit) == division.estate * unit
+    prove parts_left(after, unit) == 0
   }
 
-  if after.balance(division.estate) is :exact(settled) {
+  if balance_of(after) is :exact(settled) {
     a_settled_pair_passes(division, pair, settled)
     spec talmud = divide(:talmud, division.amounts, division.estate)
     laws.every_pair_shares_a_garment(division.amounts, division.estate, pair.one, pair.other)
@@ -135,7 +131,12 @@ proof fn passes_in_finer_parts(division: Division, one: Size, other: Size, facto
     == (2 * own == doubled_share(first, second, own + others))
 }
 
-proof fn equal_awards_pass_alike(division: Division, alternative: Division, one: Size, other: Size) {
+proof fn equal_awards_pass_alike(
+  division: Division,
+  alternative: Division,
+  one: Size,
+  other: Size,
+) {
   require division.amounts == alternative.amounts and one < other < division.parts.size
   require lead(division, alternative, one) == 0 and lead(division, alternative, other) == 0
   claim keeps_garment_rule(division, one, other) == keeps_garment_rule(alternative, one, other)
@@ -185,28 +186,34 @@ spec fn is_settlement(division: Division, pair: Pair, parts: [Int], unit: Int) -
 }
 
 proof fn parts_after_settling(
-  before: Shares,
+  before: Work,
   division: Division,
   pair: Pair,
   parts: [Int],
   unit: Int,
 ) {
-  require before.are_awards_of(division) and pair.one < pair.other < before.fields.size
+  require before.is_divided_as(division) and pair.one < pair.other < before.shares.size
 
-  spec fields = before.settled(division, pair)
+  spec shares = before.settled(division, pair)
 
-  require unit > 0 and parts.size == fields.size
-  require every who in 0..parts.size { has_value(fields[who], parts[who], unit) }
+  require unit > 0 and parts.size == shares.size
+  require every who in 0..parts.size { has_value(shares[who], parts[who], unit) }
 
   claim is_settlement(division, pair, parts, unit)
 
   spec (one, other, old_unit) = (pair.one, pair.other, division.denominator)
-  same_value(fields[one], parts[one], unit, doubled_share_in(division, one, other), 2 * old_unit)
-  same_value(fields[other], parts[other], unit, doubled_share_in(division, other, one), 2 * old_unit)
+  same_value(shares[one], parts[one], unit, doubled_share_in(division, one, other), 2 * old_unit)
+  same_value(
+    shares[other],
+    parts[other],
+    unit,
+    doubled_share_in(division, other, one),
+    2 * old_unit,
+  )
   prove every who in 0..parts.size {
     if who != one and who != other { parts[who] * old_unit == division.parts[who] * unit }
   } by {
-    same_value(fields[who], parts[who], unit, division.parts[who], old_unit)
+    same_value(shares[who], parts[who], unit, division.parts[who], old_unit)
   }
 }
 

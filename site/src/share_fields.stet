@@ -4,10 +4,10 @@ import ./dispute { letter }
 import ./fraction { Fraction }
 import ./labels { Name, Roughly }
 import ./notation { read_share, write_share }
-import ./shares { Refusal }
 import ./study
 import ./vessels { Rule }
 import ./wording
+import ./work { Refusal }
 
 pub view ShareFields() {
   <article class="sheet">
@@ -15,7 +15,7 @@ pub view ShareFields() {
       <h3>"Your shares"</h3>
       <p>"Write each like 75, 1/2 or 6,666 2/3. An empty field counts as 0."</p>
     </hgroup>
-    for who, field in study.proposal.fields key who { <ShareField who={who} field={field}/> }
+    for who, field in study.shares key who { <ShareField who={who} field={field}/> }
     <div class="fillers">
       <span class="muted">"Fill in"</span>
       for rule in Rule.all {

@@ -18,6 +18,6 @@ fn notice(offer: Offer) -> Text {
   match offer.undoes {
     :opening if offer.case is none => "This replaced your unsaved claims."
     :opening => "This cleared your shares."
-    :removal(who) => "Removed {offer.earlier.name(who)}."
+    :removal(who) => "Removed {offer.earlier.dispute.name(who)}."
   }
 }
