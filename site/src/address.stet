@@ -7,6 +7,7 @@ import widgets/toasts
 import ./classics
 import ./dispute { Dispute }
 import ./notation { read_share, write_share }
+import ./pouring
 import ./study
 import ./work { Work }
 
@@ -73,7 +74,7 @@ fn write() {
 pub action copy_link() {
   skip if running
 
-  study.stop_pouring()
+  pouring.stop()
   write()
   if await Clipboard.write(window.location.href) {
     toasts.show("Copied a link to this case.")

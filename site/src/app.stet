@@ -12,8 +12,7 @@ import ./study
 import ./undo_offers { UndoOffers }
 import ./vessel_cards { VesselCards }
 
-// These are imported for their tasks, which start with the page.
-import ./pouring
+// This is imported for its tasks, which start with the page.
 import ./presses
 
 // Only saving, deleting and Undo change the saved cases, or anything else in the browser's storage.

@@ -3,6 +3,7 @@ import icons { Icon }
 import widgets/dialog
 import ./address
 import ./cases
+import ./pouring
 import ./study
 
 pub view CaseStrip() {
@@ -29,7 +30,7 @@ pub view CaseStrip() {
       <button
         class="ghost"
         on.click={
-          study.stop_pouring()
+          pouring.stop()
           @is_saving = true
         }
       >

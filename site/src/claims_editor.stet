@@ -3,6 +3,7 @@ import icons { Icon }
 import ./amounts { Amount, max_amount, max_claimants }
 import ./dispute { Claimant, letter }
 import ./labels { Seal }
+import ./pouring
 import ./study
 
 pub view ClaimsEditor() {
@@ -48,7 +49,7 @@ view ClaimantFields(who: Size, claimant: Claimant) {
       max={max_amount}
       value={claimant.amount}
       // A pour that stopped only as the field was left would turn a press on Pause into Pour.
-      on.focus={study.stop_pouring()}
+      on.focus={pouring.stop()}
       on.change={study.set_amount(who, value)}
     />
     if study.current.can_remove() {

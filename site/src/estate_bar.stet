@@ -2,6 +2,7 @@
 import icons { Icon }
 import ./fraction { Fraction }
 import ./labels { Exact }
+import ./pouring
 import ./study
 
 pub view EstateBar() {
@@ -15,7 +16,7 @@ pub view EstateBar() {
         type="number"
         step="1"
         value={@estate}
-        on.focus={study.stop_pouring()}
+        on.focus={pouring.stop()}
         on.change={study.set_estate(value)}
       />
     </label>
@@ -27,7 +28,7 @@ pub view EstateBar() {
         max={@total}
         value={@estate}
         style.--filled="{100.0 * F64(@estate) / F64(@total)}%"
-        on.pointerdown={study.stop_pouring()}
+        on.pointerdown={pouring.stop()}
         on.input={study.set_estate(value)}
       />
       <div class="marks">
@@ -43,9 +44,9 @@ pub view EstateBar() {
 view PourButton() {
   <button
     class="primary pour"
-    on.click={if study.is_pouring { study.stop_pouring() } else { study.start_pouring() }}
+    on.click={if pouring.is_on { pouring.stop() } else { pouring.start() }}
   >
-    if study.is_pouring {
+    if pouring.is_on {
       <Icon name={icons.pause}/>"Pause"
     } else {
       <Icon name={icons.droplet}/>"Pour"

@@ -19,17 +19,18 @@ pub type Headed { pub readonly work: Work, pub readonly case: Case?, lost: List<
   // The heading never names a case whose names or claims differ from those on the page.
   claim if @case is some(case) { case.dispute().claimants == @work.dispute.claimants }
 
+pub spec fn have_same_heading(before: Headed, after: Headed) -> Bool {
+  after.case == before.case and after.lost == before.lost
+}
+
 pub spec fn differs_only_in_estate(before: Headed, after: Headed) -> Bool {
   after.work.dispute.claimants == before.work.dispute.claimants
     and after.work.shares == before.work.shares
-    and after.case == before.case
-    and after.lost == before.lost
+    and have_same_heading(before, after)
 }
 
 pub spec fn differs_only_in_shares(before: Headed, after: Headed) -> Bool {
-  after.work.dispute == before.work.dispute
-    and after.case == before.case
-    and after.lost == before.lost
+  after.work.dispute == before.work.dispute and have_same_heading(before, after)
 }
 
 pub fn Headed.opened(case: Case) -> Headed {

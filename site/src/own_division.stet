@@ -6,6 +6,7 @@ import ./favor
 import ./labels { Exact, Name }
 import ./objections { must_change_hands, objection_in, rules_that_give }
 import ./pair_check { GarmentTest }
+import ./settling
 import ./share_fields { ShareFields }
 import ./study
 import ./vessels { Rule }
@@ -36,7 +37,7 @@ pub view OwnDivision() {
 }
 
 view Objections(dispute: Dispute, division: Division) {
-  live pair = study.heard_pair(division)
+  live pair = settling.heard_pair(division)
   live objection = objection_in(division, @pair)
 
   <div class="objections">
@@ -45,7 +46,7 @@ view Objections(dispute: Dispute, division: Division) {
       division={division}
       source="your division"
       pair={@pair}
-      on.choose={study.choose_pair(value)}
+      on.choose={settling.choose_pair(value)}
     >
       <div class="hearing">
         <p class="objection">
@@ -56,7 +57,7 @@ view Objections(dispute: Dispute, division: Division) {
             "Neither of these two objects."
           }
         </p>
-        <button class="primary" disabled={@objection is none} on.click={study.settle()}>
+        <button class="primary" disabled={@objection is none} on.click={settling.settle()}>
           "Let them settle"
         </button>
         <p class="settlement" role="status"><Settlement dispute={dispute}/></p>
@@ -66,7 +67,7 @@ view Objections(dispute: Dispute, division: Division) {
 }
 
 view Settlement(dispute: Dispute) {
-  match study.settlement {
+  match settling.settlement {
     some(:made(met)) => {
       <Name dispute={dispute} who={met.objector}/> " took " <Exact number={met.gain}/> " from "
       <Name dispute={dispute} who={met.rival}/> "."

@@ -4,6 +4,7 @@ import ./dispute { letter }
 import ./fraction { Fraction }
 import ./labels { Name, Roughly }
 import ./notation { read_share, write_share }
+import ./pouring
 import ./study
 import ./vessels { Rule }
 import ./wording
@@ -55,7 +56,7 @@ view ShareField(who: Size, field: Fraction?) {
       autocomplete="off"
       spellcheck="false"
       value={write_share(field)}
-      on.focus={study.stop_pouring()}
+      on.focus={pouring.stop()}
       on.change={enter(value)}
     />
     <span class="decimal">

@@ -1,99 +1,91 @@
-// The work that's on the page, the case that heads it, the ways to change them, and Undo.
+// The work that's on the page, the case that heads it, and every way to change them.
 import widgets/toasts
 import ./address
 import ./amounts { Amount, max_claimants }
-import ./balance { balance_of }
 import ./cases
 import ./division { Division }
 import ./fraction { Fraction }
 import ./garment { Pair }
-import ./heading { Case, Headed, differs_only_in_estate, differs_only_in_shares }
-import ./objections { Objection, loudest_pair, objection_in }
+import ./heading { Case, Headed, differs_only_in_estate, differs_only_in_shares, have_same_heading }
+import ./offers { Offer }
+import ./pouring
+import ./settling
 import ./shelf { SavedCase }
 import ./vessels { Rule }
 import ./work { Work }
 
-var headed = Headed.guessed(address.start(), cases.saved)
+// Views read the live values, so that each is redrawn only when its own part changes. Claims name
+// the var, since a proof can't look back at a live value.
+pub var headed = Headed.guessed(address.start(), cases.saved)
 pub live work = @headed.work
 pub live current = @headed.work.dispute
 pub live shares = @headed.work.shares
 pub live named_case = @headed.case
-pub var is_pouring = false
 
-// The pair that the student has chosen since the shares last changed.
-var chosen_pair: Pair? = none
-
-pub type Settlement = made(Objection) | too_fine
-
-// What came of the last press on "Let them settle", until the shares, a claim or the pair changes.
-pub var settlement: Settlement? = none
-
-pub type Undoable = opening | removal(who: Size)
-
-// An offer of Undo, which would go back to `earlier`. `case` headed the page then.
-pub data Offer { key number: Int, undoes: Undoable, earlier: Work, case: Case? }
-
-pub var offers: List<Offer> = []
-var offers_made = 0
-
-// While a removal can be undone, Undo would keep every name, claim and share that's on the page.
-tested claim every offer in @offers {
-  if offer.undoes is :removal(who) {
-    offer.earlier.dispute.claimants[..who] == @current.claimants[..who]
-      and offer.earlier.dispute.claimants[who + 1..] == @current.claimants[who..]
-      and offer.earlier.shares[..who] == @shares[..who]
-      and offer.earlier.shares[who + 1..] == @shares[who..]
+// Every change to the work but an opening comes through here, so that the offers of Undo, the
+// settling and the heading all follow it.
+fn revise(work: Work) {
+  spec before = old @headed.work
+  spec has_same_claimants = work.dispute.claimants == before.dispute.claimants
+  claim @headed.work == work and pouring.is_on == old pouring.is_on
+  claim if has_same_claimants { have_same_heading(old @headed, @headed) }
+  claim if has_same_claimants and work.shares == before.shares {
+    offers.standing == old offers.standing
+  } else {
+    offers.standing.is_empty()
   }
+
+  if work.dispute.claimants != @current.claimants or work.shares != @shares { offers.end_all() }
+  settling.follow(@work, work)
+  @headed.revise(work, cases.saved)
 }
 
-// While an opening can be undone, there's no share on the page for Undo to take away.
-tested claim every offer in @offers {
-  if offer.undoes == :opening { not @work.has_shares() }
+fn change<E>(make_change: fn(edit Work) fails E) {
+  var changed = copy @work
+  make_change(edit changed)
+  revise(changed)
 }
 
-// This doesn't go through `change`, which would guess at the heading, and end the offer for an
+// Cases and Undo.
+
+// This doesn't go through `revise`, which would guess at the heading, and end the offer for an
 // earlier opening.
 pub fn open(case: Case) {
-  claim @headed == Headed.opened(case) and not @work.has_shares()
-  claim not @is_pouring
-  claim every offer in old @offers { @offers.has(offer) == (offer.undoes == :opening) }
-  claim if old @headed.case is none or old @headed.work.has_shares() {
-    @offers.last()?.earlier == old @headed.work
+  claim @headed == Headed.opened(case) and not @headed.work.has_shares()
+  claim not pouring.is_on
+  claim every offer in old offers.standing {
+    offers.standing.has(offer) == (offer.undoes == :opening)
   }
 
-  stop_pouring()
-  @offers.retain(offer => offer.undoes == :opening)
-  if @named_case is none or @work.has_shares() { @offers.push(new_offer(:opening)) }
+  claim if old @headed.case is none or old @headed.work.has_shares() {
+    offers.standing.last()?.earlier == old @headed.work
+  }
+
+  pouring.stop()
+  offers.end_removals()
+  if @named_case is none or @work.has_shares() { offers.add(:opening, @work, @named_case) }
   @headed = Headed.opened(case)
-  choose_pair(none)
+  settling.choose_pair(none)
 }
 
 // Heads the page with the case that was just saved. That neither makes an offer nor ends one.
 pub fn entitle(title: Str) {
-  claim @named_case == Case.saved(SavedCase { title, dispute: @current })
-  claim not @is_pouring
-  claim @offers == old @offers and @work == old @headed.work
+  claim @headed.case == Case.saved(SavedCase { title, dispute: @headed.work.dispute })
+  claim not pouring.is_on
+  claim offers.standing == old offers.standing and @headed.work == old @headed.work
 
-  stop_pouring()
+  pouring.stop()
   @headed.entitle(title)
 }
 
-// An offer to come back to what's on the page now.
-fn new_offer(undoes: Undoable) -> Offer {
-  @offers_made += 1
-  Offer { number: @offers_made, undoes, earlier: @work, case: @named_case }
-}
-
-pub fn withdraw(offer: Offer) { @offers.retain(other => other != offer) }
-
 // The press on Undo may itself have ended the offer, by entering a figure that was being typed.
 pub fn undo(offer: Offer) {
-  claim if (old @offers).has(offer) { @work == offer.earlier and not @is_pouring }
-  claim if not (old @offers).has(offer) { @headed == old @headed }
+  claim if (old offers.standing).has(offer) { @headed.work == offer.earlier and not pouring.is_on }
+  claim if not (old offers.standing).has(offer) { @headed == old @headed }
 
-  if not @offers.has(offer) { return }
-  stop_pouring()
-  change(it => it = offer.earlier)
+  if not offers.standing.has(offer) { return }
+  pouring.stop()
+  revise(offer.earlier)
 
   // A case that was opened over shares may have the very same claimants as the one that's back.
   if @named_case != offer.case { @headed.choose_again(cases.saved) }
@@ -101,36 +93,40 @@ pub fn undo(offer: Offer) {
 
 // A change to the saved cases, in this tab or another, never touches the names or the figures.
 pub fn follow_saved_cases() {
-  claim @work == old @headed.work
+  claim @headed.work == old @headed.work
 
   @headed.follow(cases.saved)
 }
 
-fn change<E>(make_change: fn(edit Work) fails E) {
-  var changed = copy @work
-  make_change(edit changed)
-  has_new_shares = changed.shares != @shares
-  if has_new_shares or changed.dispute.claimants != @current.claimants { @offers.clear() }
-  if has_new_shares { @chosen_pair = none }
-  if has_new_shares or changed.dispute.amounts() != @current.amounts() { @settlement = none }
-  @headed.revise(changed, cases.saved)
-}
+// The estate and the claimants.
 
 pub fn set_estate(estate: Int) {
-  claim @current.estate == min(max(estate, 0), @current.total())
+  claim @headed.work.dispute.estate == min(max(estate, 0), @headed.work.dispute.total())
   claim differs_only_in_estate(old @headed, @headed)
-  claim not @is_pouring and @offers == old @offers
+  claim not pouring.is_on and offers.standing == old offers.standing
 
-  stop_pouring()
+  pouring.stop()
   change(it => it.set_estate(estate))
+}
+
+// One frame of pouring. It never changes a claim or the heading, and never lowers the estate.
+pub fn pour_to(level: Int) {
+  spec before = old @headed.work.dispute
+  claim differs_only_in_estate(old @headed, @headed)
+  claim @headed.work.dispute.estate >= before.estate
+  claim if before.estate <= level <= before.total() { @headed.work.dispute.estate == level }
+  claim offers.standing == old offers.standing
+
+  if level > @current.estate { change(it => it.set_estate(level)) }
 }
 
 pub fn rename(who: Size, name: Str) {
   spec before = old @headed.work.dispute
-  claim @current.claimants[who].name == name
-  claim @current.amounts() == before.amounts() and @current.estate == before.estate
-  claim @offers.is_empty() or @current.claimants == before.claimants
-  claim @shares == old @headed.work.shares
+  claim @headed.work.dispute.claimants[who].name == name
+  claim @headed.work.dispute.amounts() == before.amounts()
+    and @headed.work.dispute.estate == before.estate
+  claim offers.standing.is_empty() or @headed.work.dispute.claimants == before.claimants
+  claim @headed.work.shares == old @headed.work.shares
 
   change(it => it.rename(who, name))
 }
@@ -144,24 +140,24 @@ pub fn set_amount(who: Size, amount: Amount) {
 // This and `drop_claimant` leave the toast to their callers, since a proof can't see past one.
 fn change_amount(who: Size, amount: Amount) {
   spec before = old @headed.work.dispute
-  claim @current.amounts() == before.amounts().with_item_at(who, amount)
-  claim @current.estate == min(before.estate, @current.total())
-  claim not @is_pouring
-  claim @offers.is_empty() or @current.claimants == before.claimants
+  claim @headed.work.dispute.amounts() == before.amounts().with_item_at(who, amount)
+  claim @headed.work.dispute.estate == min(before.estate, @headed.work.dispute.total())
+  claim not pouring.is_on
+  claim offers.standing.is_empty() or @headed.work.dispute.claimants == before.claimants
 
-  stop_pouring()
+  pouring.stop()
   change(it => it.set_amount(who, amount))
 }
 
 pub fn add_claimant() {
   spec before = old @headed.work.dispute
-  claim before.claimants.is_prefix_of(@current.claimants)
-  claim @current.claimants.size == min(before.claimants.size + 1, max_claimants)
-  claim @current.estate == before.estate
-  claim not @is_pouring
-  claim @offers.is_empty() or @current.claimants == before.claimants
+  claim before.claimants.is_prefix_of(@headed.work.dispute.claimants)
+  claim @headed.work.dispute.claimants.size == min(before.claimants.size + 1, max_claimants)
+  claim @headed.work.dispute.estate == before.estate
+  claim not pouring.is_on
+  claim offers.standing.is_empty() or @headed.work.dispute.claimants == before.claimants
 
-  stop_pouring()
+  pouring.stop()
   if @current.can_add() { change(it => it.add_claimant()) }
 }
 
@@ -174,16 +170,20 @@ pub fn remove_claimant(who: Size) {
 
 fn drop_claimant(who: Size) {
   spec before = old @headed.work.dispute
-  claim @current.claimants == before.claimants.without(who)
-  claim @current.estate == min(before.estate, @current.total())
-  claim @shares == (old @headed.work.shares).without(who)
-  claim not @is_pouring
-  claim @offers is [offer] and offer.undoes == :removal(who) and offer.earlier == old @headed.work
+  claim @headed.work.dispute.claimants == before.claimants.without(who)
+  claim @headed.work.dispute.estate == min(before.estate, @headed.work.dispute.total())
+  claim @headed.work.shares == (old @headed.work.shares).without(who)
+  claim not pouring.is_on
+  claim offers.standing is [offer]
+    and offer.undoes == :removal(who)
+    and offer.earlier == old @headed.work
 
-  stop_pouring()
-  offer = new_offer(:removal(who))
+  pouring.stop()
+
+  // The offer comes after the change, which would end it.
+  earlier = copy @headed
   change(it => it.remove_claimant(who))
-  @offers.push(offer)
+  offers.add(:removal(who), earlier.work, earlier.case)
 }
 
 fn tell_if_lowered(earlier_estate: Int) {
@@ -192,83 +192,47 @@ fn tell_if_lowered(earlier_estate: Int) {
   }
 }
 
+// The shares.
+
 pub fn set_share(who: Size, field: Fraction?) {
-  claim differs_only_in_shares(old @headed, @headed) and not @is_pouring
-  claim @offers.is_empty() or @shares == old @headed.work.shares
+  claim differs_only_in_shares(old @headed, @headed) and not pouring.is_on
+  claim offers.standing.is_empty() or @headed.work.shares == old @headed.work.shares
   claim if fails {
-    @shares == old @headed.work.shares and @offers == old @offers
+    @headed.work.shares == old @headed.work.shares and offers.standing == old offers.standing
   } else {
-    @shares == (old @headed.work.shares).with_item_at(who, field)
+    @headed.work.shares == (old @headed.work.shares).with_item_at(who, field)
   }
 
-  stop_pouring()
+  pouring.stop()
   change(it => it.set_share(who, field))
 }
 
 pub fn fill_shares(rule: Rule) {
-  claim differs_only_in_shares(old @headed, @headed) and not @is_pouring
-  claim @offers.is_empty() or @shares == old @headed.work.shares
-  claim every who, share in @shares { share == @current.divided_by(rule).award(who) }
+  claim differs_only_in_shares(old @headed, @headed) and not pouring.is_on
+  claim offers.standing.is_empty() or @headed.work.shares == old @headed.work.shares
+  claim every who, share in @headed.work.shares {
+    share == @headed.work.dispute.divided_by(rule).award(who)
+  }
 
-  stop_pouring()
+  pouring.stop()
   change(it => it.fill_shares(rule))
 }
 
 pub fn clear_shares() {
-  claim differs_only_in_shares(old @headed, @headed) and not @is_pouring
-  claim @offers.is_empty() or @shares == old @headed.work.shares
-  claim not @work.has_shares()
+  claim differs_only_in_shares(old @headed, @headed) and not pouring.is_on
+  claim offers.standing.is_empty() or @headed.work.shares == old @headed.work.shares
+  claim not @headed.work.has_shares()
 
-  stop_pouring()
+  pouring.stop()
   change(it => it.clear_shares())
 }
 
-pub fn choose_pair(pair: Pair?) {
-  @chosen_pair = pair
-  @settlement = none
-}
+pub fn settle_shares(division: Division, pair: Pair) {
+  proved require @headed.work.is_divided_as(division)
+    and pair.one < pair.other < division.parts.size
+  claim differs_only_in_shares(old @headed, @headed) and not pouring.is_on
+  claim offers.standing.is_empty() or @headed.work.shares == old @headed.work.shares
 
-// The pair whose working is shown.
-pub fn heard_pair(division: Division) -> Pair { @chosen_pair else loudest_pair(division) }
-
-// The press may itself have entered a figure that was being typed, so this looks at the shares
-// afresh.
-pub fn settle() {
-  claim differs_only_in_shares(old @headed, @headed)
-  claim @shares == old @headed.work.shares or (@offers.is_empty() and not @is_pouring)
-
-  :exact(division) = balance_of(@work) else return
-  pair = heard_pair(division)
-  objection = objection_in(division, pair) else return
-  stop_pouring()
-  change(it => it.settle(division, pair)) catch _ {
-    @settlement = :too_fine
-    return
-  }
-
-  @settlement = :made(objection)
-}
-
-// Pours from where the estate is now, or from empty if it's full.
-pub fn start_pouring() {
-  spec before = old @headed.work.dispute
-  claim @current.estate == if before.estate == before.total() { 0 } else { before.estate }
-  claim differs_only_in_estate(old @headed, @headed)
-  claim @is_pouring and @offers == old @offers
-
-  if @current.estate == @current.total() { change(it => it.set_estate(0)) }
-  @is_pouring = true
-}
-
-pub fn stop_pouring() { @is_pouring = false }
-
-// One frame of pouring. It never changes a claim or the heading, and never lowers the estate.
-pub fn pour_to(level: Int) {
-  spec before = old @headed.work.dispute
-  claim differs_only_in_estate(old @headed, @headed)
-  claim @current.estate >= before.estate
-  claim if before.estate <= level <= before.total() { @current.estate == level }
-  claim @offers == old @offers
-
-  if level > @current.estate { change(it => it.set_estate(level)) }
+  pouring.stop()
+  change(it => it.settle(division, pair))
 }

@@ -1,16 +1,17 @@
 // Shows each offer of Undo as a toast, for as long as the offer stands.
 import widgets/toasts
-import ./study { Offer }
+import ./offers { Offer }
+import ./study
 
 pub view UndoOffers() {
-  for offer in study.offers { <UndoOffer offer={offer}/> }
+  for offer in offers.standing { <UndoOffer offer={offer}/> }
 }
 
 // When its offer ends this view goes, which stops the task and so takes the toast away.
 view UndoOffer(offer: Offer) {
   task ask {
     if await toasts.show_with_button(notice(offer), "Undo") { study.undo(offer) }
-    study.withdraw(offer)
+    offers.end(offer)
   }
 }
 

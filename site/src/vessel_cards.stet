@@ -6,17 +6,20 @@ import ./fraction { Fraction }
 import ./glassware { Glassware, Rectangle, ceiling, floor, pipe }
 import ./heading { Headed }
 import ./labels { Exact, Name, Roughly }
-import ./study
+import ./offers
+import ./pouring
 import ./vessels { Rule }
 import ./wording
 
 pub view VesselCards(dispute: Dispute) {
   // The switch changes nothing that's studied or saved, ends no offer of Undo, and lets a pour go
-  // on. Each of those takes one of these five.
+  // on. Each of those takes one of these.
   claim never uses Headed.revise
   claim never uses Headed.follow
-  claim never uses study.stop_pouring
-  claim never uses study.withdraw
+  claim never uses pouring.stop
+  claim never uses offers.end
+  claim never uses offers.end_removals
+  claim never uses offers.end_all
   claim never uses Storage.set
 
   var shows_coins = false
