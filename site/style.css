@@ -69,12 +69,22 @@ main {
 
 .sheet h3 { font-size: 1.2rem; overflow-wrap: anywhere }
 
-/* A long name mustn't push Undo off the screen, nor a notice that goes first move it. */
+/* Toasts are a column, and wrap, so that a long name can't push Undo off the screen. */
 .toasts:popover-open { display: flex; flex-direction: column; gap: 0.5rem }
 .toast { margin: 0; overflow-wrap: anywhere }
+
+/*
+ * In these two rules, `button ~ button` stands for an offer of Undo. Stet gives a toast no class of
+ * ours, but each has a button that dismisses it, and only an offer has a second.
+ *
+ * Offers go at the foot of the list, where a notice that goes first can't move them.
+ */
 .toast:has(button ~ button) { order: 1 }
 
-/* However many notices there are, the list grows upward, so an offer at its foot stays on screen. */
+/*
+ * However many notices there are, the list grows upward, so an offer stays on the screen. Stet sets
+ * the list's max-height in its style attribute, which only `!important` outranks.
+ */
 .toasts:has(button ~ button) { max-height: none !important }
 
 /* Stet's own notices, as for a refused claim, stand above the toasts so that they don't cover Undo. */

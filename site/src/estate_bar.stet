@@ -28,6 +28,8 @@ pub view EstateBar() {
         max={@total}
         value={@estate}
         style.--filled="{100.0 * F64(@estate) / F64(@total)}%"
+        // By this, presses.stet first enters any figure that's still being typed.
+        data-moves-estate-at="pointerdown"
         on.pointerdown={pouring.stop()}
         on.input={study.set_estate(value)}
       />

@@ -28,7 +28,11 @@ fn Scale.points(self, line: [Corner]) -> Text {
 
 pub view GrowthChart(rule: Rule, dispute: Dispute, on.slide: Int) {
   var is_dragging = false
+
+  // Whether the last pointerdown was a finger's, inside the chart. The mousedown that follows a tap
+  // looks like a mouse's, so it has to go by this.
   var is_touched = false
+
   live amounts = dispute.amounts()
   live scale = Scale { total: dispute.total(), largest: largest_of(@amounts) }
   live division = dispute.divided_by(rule)
@@ -57,6 +61,8 @@ pub view GrowthChart(rule: Rule, dispute: Dispute, on.slide: Int) {
     on.pointercancel={@is_dragging = false}
     // The browser sends this after a tap, but not after a touch that only stops a scroll.
     on.mousedown={if @is_touched { slide_to(event) }}
+    // By this, presses.stet enters any figure that's still being typed just before that.
+    data-moves-estate-at="mousedown"
   >
     <Axes scale={@scale}/>
     <Lines rule={rule} amounts={@amounts} scale={@scale}/>

@@ -55,6 +55,8 @@ view ShareField(who: Size, field: Fraction?) {
       aria-label="Share of {letter(who)}"
       autocomplete="off"
       spellcheck="false"
+      // By this, presses.stet keeps a button still while a press on it enters the share.
+      data-figure=""
       value={write_share(field)}
       on.focus={pouring.stop()}
       on.change={enter(value)}

@@ -24,7 +24,8 @@ pub view VesselCards(dispute: Dispute) {
 
   var shows_coins = false
 
-  <label class="coin-switch">
+  // By this attribute, presses.stet keeps the switch still while a press on it enters a figure.
+  <label class="coin-switch" data-keep-still="">
     <input type="checkbox" role="switch" autocomplete="off" checked={edit @shows_coins}/>
     "Whole coins"
   </label>
