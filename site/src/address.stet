@@ -9,6 +9,7 @@ import ./dispute { Dispute }
 import ./notation { read_share, write_share }
 import ./pouring
 import ./study
+import ./warnings { warn }
 import ./work { Work }
 
 // What the page starts with.
@@ -37,11 +38,7 @@ fn linked() -> Work? {
 // This comes before the task that writes over the link.
 task report_a_damaged_link {
   if linked() is none {
-    toasts.show(
-      "That link’s case couldn’t be read, so here is the opening case.",
-      kind: :warning,
-      duration: 10s,
-    )
+    warn("That link’s case couldn’t be read, so here is the opening case.")
   }
 }
 
@@ -79,6 +76,6 @@ pub action copy_link() {
   if await Clipboard.write(window.location.href) {
     toasts.show("Copied a link to this case.")
   } else {
-    toasts.show("This browser wouldn’t copy. The link is in its address bar.", kind: :warning)
+    warn("This browser wouldn’t copy. The link is in its address bar.", duration: 5s)
   }
 }

@@ -5,6 +5,7 @@ import widgets/toasts
 import ./heading { Case }
 import ./shelf { SavedCase, Shelf }
 import ./study
+import ./warnings { warn }
 
 const key = "saved-cases"
 
@@ -61,10 +62,6 @@ fn undo_delete(case: SavedCase) {
   }
 
   study.follow_saved_cases()
-}
-
-fn warn(text: Str, duration: Duration = 10s) {
-  toasts.show(text, kind: :warning, duration: duration)
 }
 
 // These two are the page's only ways to write to storage, as app.stet claims. Each returns false,

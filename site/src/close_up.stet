@@ -1,7 +1,9 @@
 // One rule at a time: where it comes from, how its awards grow, and whether they pass the garment
 // test.
 import widgets/tabs
-import ./pair_check { PairCheck }
+import ./dispute { Dispute }
+import ./garment { Pair, pairs_among }
+import ./garment_test { GarmentTest }
 import ./growth_chart { GrowthChart }
 import ./study
 import ./vessels { Rule }
@@ -33,7 +35,21 @@ pub view CloseUp() {
         <GrowthChart rule={@rule} dispute={study.current} on.slide={study.set_estate(value)}/>
         <small class="muted">"Where two awards are the same, one line hides the other."</small>
       </article>
-      <PairCheck rule={@rule} dispute={study.current}/>
+      <RuleTest rule={@rule} dispute={study.current}/>
     </tabs.Panel>
   </section>
+}
+
+// The garment test of a rule. Its pair is its own, and not the one under "Try your own division".
+view RuleTest(rule: Rule, dispute: Dispute) {
+  var chosen = Pair { one: 0, other: 1 }
+  live pairs = pairs_among(dispute.claimants.size)
+
+  <GarmentTest
+    dispute={dispute}
+    division={dispute.divided_by(rule)}
+    source="the {wording.title(rule)} rule"
+    pair={if @pairs.has(@chosen) { @chosen } else { @pairs[0] }}
+    on.choose={@chosen = value}
+  />
 }

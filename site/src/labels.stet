@@ -33,5 +33,7 @@ pub view Name(dispute: Dispute, who: Size) {
   <span class="name"><Seal who={who}/><bdi>{dispute.name(who)}</bdi></span>
 }
 
-// For the width of a bar, to two places.
-pub fn percent(part: Fraction) -> F64 { (part.to_float() * 10_000.0).round() / 100.0 }
+// For a width or a position, to two places.
+pub fn percent(part: Fraction, of: F64 = 1.0) -> F64 {
+  (part.to_float() / of * 10_000.0).round() / 100.0
+}

@@ -3,9 +3,9 @@ import ./balance { balance_of }
 import ./dispute { Dispute }
 import ./division { Division }
 import ./favor
+import ./garment_test { GarmentTest }
 import ./labels { Exact, Name }
 import ./objections { must_change_hands, objection_in, rules_that_give }
-import ./pair_check { GarmentTest }
 import ./settling
 import ./share_fields { ShareFields }
 import ./study

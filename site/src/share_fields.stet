@@ -1,5 +1,4 @@
 // A field for each claimant's share, and the buttons that fill and empty them.
-import widgets/toasts
 import ./dispute { letter }
 import ./fraction { Fraction }
 import ./labels { Name, Roughly }
@@ -7,6 +6,7 @@ import ./notation { read_share, write_share }
 import ./pouring
 import ./study
 import ./vessels { Rule }
+import ./warnings { warn }
 import ./wording
 import ./work { Refusal }
 
@@ -38,11 +38,7 @@ view ShareField(who: Size, field: Fraction?) {
 
   fn enter(text: Str) {
     study.set_share(who, read_share(text)) catch refusal {
-      toasts.show(
-        "Share of {letter(who)}: {reason(refusal, @amount)}",
-        kind: :warning,
-        duration: 10s,
-      )
+      warn("Share of {letter(who)}: {reason(refusal, @amount)}")
     }
   }
 

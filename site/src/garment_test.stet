@@ -1,25 +1,11 @@
 // Tries the garment rule on each pair of claimants, and shows the working for one of them.
+// close_up.stet draws it for a rule, and own_division.stet for the student's shares.
 import icons { Icon }
 import ./dispute { Dispute, letter }
 import ./division { Division }
 import ./fraction { Fraction }
 import ./garment { Garment, Pair, pairs_among, pool }
-import ./labels { Exact, Name, Seal }
-import ./vessels { Rule }
-import ./wording
-
-pub view PairCheck(rule: Rule, dispute: Dispute) {
-  var chosen = Pair { one: 0, other: 1 }
-  live pairs = pairs_among(dispute.claimants.size)
-
-  <GarmentTest
-    dispute={dispute}
-    division={dispute.divided_by(rule)}
-    source="the {wording.title(rule)} rule"
-    pair={if @pairs.has(@chosen) { @chosen } else { @pairs[0] }}
-    on.choose={@chosen = value}
-  />
-}
+import ./labels { Exact, Name, Seal, percent }
 
 // `source` is what to call the division, and `children` goes between the pairs and the working.
 pub view GarmentTest(
@@ -121,29 +107,27 @@ view Concession(dispute: Dispute, who: Size, conceded: Fraction) {
 
 // The garment, cut into its parts. A pin marks where the division's own awards would cut it.
 view Cloth(worked: Garment, pair: Pair, award: Fraction) {
+  whole = worked.whole.to_float()
+
   <figure class="garment">
     <div class="pins">
-      <span class="pin" style.left="{percent_of(worked, award)}%">"awarded"</span>
+      <span class="pin" style.left="{percent(award, of: whole)}%">"awarded"</span>
     </div>
     <div class="cloth" role="img" aria-label="The garment, cut as the steps below describe">
-      <div class="who-{pair.one}" style.width="{percent_of(worked, worked.first.conceded)}%"></div>
+      <div class="who-{pair.one}" style.width="{percent(worked.first.conceded, of: whole)}%"></div>
       <div
         class="who-{pair.one} contested"
-        style.width="{percent_of(worked, worked.half_of_contested)}%"
+        style.width="{percent(worked.half_of_contested, of: whole)}%"
       ></div>
       <div
         class="who-{pair.other} contested cut"
-        style.width="{percent_of(worked, worked.half_of_contested)}%"
+        style.width="{percent(worked.half_of_contested, of: whole)}%"
       ></div>
       <div
         class="who-{pair.other}"
-        style.width="{percent_of(worked, worked.second.conceded)}%"
+        style.width="{percent(worked.second.conceded, of: whole)}%"
       ></div>
     </div>
     <figcaption>"Plain cloth is conceded, and striped cloth is contested."</figcaption>
   </figure>
-}
-
-fn percent_of(worked: Garment, piece: Fraction) -> F64 {
-  (piece.to_float() / worked.whole.to_float() * 10_000.0).round() / 100.0
 }
