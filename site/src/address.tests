@@ -1,5 +1,5 @@
-import test_tabs { BrowserTab, css, open_tab, wait }
-import ./helpers { awards_shown, enter, enter_shares, fields, uneven_link }
+import test_tabs { BrowserTab, open_tab, wait }
+import ./helpers { awards_shown, enter, enter_shares, fields, title_shown, uneven_link }
 
 with test_tabs
 
@@ -56,7 +56,7 @@ test "a copied link hands in the shares, which Undo brings back after an opening
   tab.click("Copy link")
   teacher = open_tab("/?{(tab.copied() else "").cut('?').1 else ""}", browser: "teacher")
   expect fields(teacher, "Share") == ["40", "60", "100"]
-  expect teacher.texts(css(".case-strip strong")) == ["The three wives."]
+  expect title_shown(teacher) == "The three wives."
   teacher.click("Open The contested garment, estate of 100")
   expect fields(teacher, "Share") == ["", ""]
   teacher.click("Undo")

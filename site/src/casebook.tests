@@ -1,5 +1,5 @@
 import test_tabs { css, open_tab, wait }
-import ./helpers { awards_shown, enter, favored_shown }
+import ./helpers { awards_shown, enter, favored_shown, title_shown }
 
 with test_tabs
 
@@ -22,7 +22,7 @@ test "each classic case opens on the figures that its source gives" {
     expect tab.value("Slide the estate") == tab.value("Estate")
   }
 
-  expect tab.texts(css(".case-strip strong")) == ["The bakery closes."]
+  expect title_shown(tab) == "The bakery closes."
 }
 
 test "a card shows how each rule cuts the estate, and whom it favors" {

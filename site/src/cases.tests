@@ -1,16 +1,14 @@
-import test_tabs { BrowserTab, css, open_tab, wait }
-import ./helpers { awards_shown, enter, favored_shown, save_as }
+import test_tabs { css, open_tab, wait }
+import ./helpers { awards_shown, enter, favored_shown, save_as, saved_titles, title_shown }
 
 with test_tabs
-
-fn titles(tab: BrowserTab) -> List<Text> { tab.texts(css(".saved h3")) }
 
 test "a saved case outlasts a reload, shows whom each rule favors, and opens" {
   tab = open_tab("/")
   enter(tab, "Claim of A", "400")
   enter(tab, "Estate", "700")
   save_as(tab, " Tuesday ")
-  expect tab.texts(css(".case-strip strong")) == ["Tuesday"]
+  expect title_shown(tab) == "Tuesday"
   tab.click("Open The contested garment, estate of 100")
   expect not tab.is_visible("Undo")
   tab.reload()
@@ -25,7 +23,7 @@ test "a case needs a title, and a canceled form saves nothing" {
   expect tab.is_disabled("Save")
   tab.type("Title", "Never mind")
   tab.click("Cancel")
-  expect titles(tab).is_empty()
+  expect saved_titles(tab).is_empty()
   tab.click("Save case")
   expect tab.value("Title") == ""
 }
@@ -41,7 +39,7 @@ test "saving twice keeps one copy, and a shared title replaces nothing" {
   tab = open_tab("/")
   save_as(tab, "Lesson")
   save_as(tab, "Lesson")
-  expect titles(tab) == ["Lesson"]
+  expect saved_titles(tab) == ["Lesson"]
   enter(tab, "Estate", "0")
   save_as(tab, "Lesson")
   expect tab.texts(css(".saved hgroup p")) == ["Estate of 0", "Estate of 200"]
@@ -52,9 +50,9 @@ test "a double click deletes one case, and Undo brings it back" {
   save_as(tab, "One")
   save_as(tab, "Two")
   tab.double_click("Delete Two")
-  expect titles(tab) == ["One"]
+  expect saved_titles(tab) == ["One"]
   tab.click("Undo")
-  expect titles(tab) == ["Two", "One"]
+  expect saved_titles(tab) == ["Two", "One"]
 }
 
 test "Undo is offered for ten seconds, and nothing comes back without it" {
@@ -62,12 +60,12 @@ test "Undo is offered for ten seconds, and nothing comes back without it" {
   save_as(tab, "One")
   enter(tab, "Claim of A", "150")
   tab.click(each("Delete One", "Open One, estate of 200"))
-  (listed, claim_of_a) = (titles(tab), tab.value("Claim of A"))
+  (listed, claim_of_a) = (saved_titles(tab), tab.value("Claim of A"))
   wait(9s)
   expect tab.is_visible("Undo")
   wait(2s)
   expect not tab.is_visible("Undo")
-  expect titles(tab) == listed and tab.value("Claim of A") == claim_of_a
+  expect saved_titles(tab) == listed and tab.value("Claim of A") == claim_of_a
 }
 
 test "two tabs save, delete and undo without losing each other's cases" {
@@ -78,7 +76,7 @@ test "two tabs save, delete and undo without losing each other's cases" {
   tab.click("Delete One")
   other.click("Save")
   tab.click("Undo")
-  expect titles(tab) == ["One", "Two"] and titles(other) == ["One", "Two"]
+  expect saved_titles(tab) == ["One", "Two"] and saved_titles(other) == ["One", "Two"]
 }
 
 test "a case that the browser won't keep isn't called saved, and can be tried again" {
@@ -90,7 +88,7 @@ test "a case that the browser won't keep isn't called saved, and can be tried ag
   tab.click("Save")
   expect tab.is_visible("Saved under “Your cases”.")
   tab.reload()
-  expect titles(tab) == ["One"]
+  expect saved_titles(tab) == ["One"]
 }
 
 test "a case that the browser won't keep isn't listed, and isn't saved along with the next" {
@@ -101,14 +99,14 @@ test "a case that the browser won't keep isn't listed, and isn't saved along wit
   save_as(tab, "Refused")
   tab.click("Cancel")
   expect tab.is_visible("This browser wouldn’t keep “Refused”, so it isn’t saved.")
-  expect titles(tab) == ["One"]
+  expect saved_titles(tab) == ["One"]
   enter(tab, "Claim of A", "160")
   enter(tab, "Claim of A", "150")
-  expect tab.texts(css(".case-strip strong")) == ["A case of your own."]
+  expect title_shown(tab) == "A case of your own."
   tab.set_storage_full(false)
   save_as(tab, "Two")
   tab.reload()
-  expect titles(tab) == ["Two", "One"]
+  expect saved_titles(tab) == ["Two", "One"]
 }
 
 test "damaged storage isn't passed off as an empty shelf" {
@@ -116,7 +114,7 @@ test "damaged storage isn't passed off as an empty shelf" {
   tab.store(:local, "saved-cases", "[broken")
   expect tab.is_visible("The cases that were saved in this browser can’t be read.")
   save_as(tab, "Afresh")
-  expect titles(tab) == ["Afresh"] and tab.stored(:local, "saved-cases.unread") == "[broken"
+  expect saved_titles(tab) == ["Afresh"] and tab.stored(:local, "saved-cases.unread") == "[broken"
 }
 
 test "a refused save costs nothing that was there, even text that can't be read" {
@@ -124,7 +122,7 @@ test "a refused save costs nothing that was there, even text that can't be read"
   tab.store(:local, "saved-cases", "[broken, and longer than an empty shelf")
   tab.set_storage_full(true)
   save_as(tab, "Refused")
-  expect titles(tab).is_empty()
+  expect saved_titles(tab).is_empty()
   expect tab.stored(:local, "saved-cases") == "[broken, and longer than an empty shelf"
 }
 
@@ -139,11 +137,11 @@ test "a case that Undo can't write stays listed with a notice, until a save gets
     "This browser wouldn’t keep “One”. A reload will lose it, unless a save gets through first."
   )
   save_as(tab, "One")
-  expect titles(tab) == ["One"]
+  expect saved_titles(tab) == ["One"]
   tab.set_storage_full(false)
   tab.click("Save")
   tab.reload()
-  expect titles(tab) == ["One"]
+  expect saved_titles(tab) == ["One"]
 }
 
 test "a tab whose save was refused still hears of another tab's, and can save beside it" {
@@ -153,9 +151,9 @@ test "a tab whose save was refused still hears of another tab's, and can save be
   save_as(tab, "Mine")
   tab.set_storage_full(false)
   save_as(other, "Theirs")
-  expect titles(tab) == ["Theirs", "One"]
+  expect saved_titles(tab) == ["Theirs", "One"]
   tab.click("Save")
-  expect titles(other) == ["Mine", "Theirs", "One"]
+  expect saved_titles(other) == ["Mine", "Theirs", "One"]
 }
 
 test "a tab whose first save was refused can save again, after another tab has" {
@@ -165,7 +163,7 @@ test "a tab whose first save was refused can save again, after another tab has" 
   tab.set_storage_full(false)
   save_as(other, "Theirs")
   tab.click("Save")
-  expect titles(tab) == ["Mine", "Theirs"] and titles(other) == ["Mine", "Theirs"]
+  expect saved_titles(tab) == ["Mine", "Theirs"] and saved_titles(other) == ["Mine", "Theirs"]
 }
 
 test "a case that Undo can't write goes with the next save, even if another tab saves first" {
@@ -178,7 +176,7 @@ test "a case that Undo can't write goes with the next save, even if another tab 
   save_as(other, "Theirs")
   save_as(tab, "Mine")
   tab.reload()
-  expect titles(tab) == ["Mine", "One", "Theirs"]
+  expect saved_titles(tab) == ["Mine", "One", "Theirs"]
 }
 
 test "a case that the browser won't delete stays listed, with a notice" {
@@ -186,7 +184,7 @@ test "a case that the browser won't delete stays listed, with a notice" {
   save_as(tab, "One")
   tab.set_storage_full(true)
   tab.click("Delete One")
-  expect titles(tab) == ["One"] and tab.is_visible("This browser wouldn’t delete “One”.")
+  expect saved_titles(tab) == ["One"] and tab.is_visible("This browser wouldn’t delete “One”.")
 }
 
 test "a save or a deletion keeps a case that this tab hasn't yet heard of" {
@@ -197,7 +195,7 @@ test "a save or a deletion keeps a case that this tab hasn't yet heard of" {
   is_saving = each(true, false)
   if is_saving { save_as(tab, "Mine") } else { tab.click("Delete One") }
   tab.reload()
-  expect titles(tab) == if is_saving { ["Mine", "Theirs", "One"] } else { ["Theirs"] }
+  expect saved_titles(tab) == if is_saving { ["Mine", "Theirs", "One"] } else { ["Theirs"] }
 }
 
 test "a case that's saved again over damaged storage is there after a reload" {
@@ -206,7 +204,7 @@ test "a case that's saved again over damaged storage is there after a reload" {
   tab.store(:local, "saved-cases", "[broken", is_heard: each(true, false))
   save_as(tab, "X")
   tab.reload()
-  expect titles(tab) == ["X"] and tab.stored(:local, "saved-cases.unread") == "[broken"
+  expect saved_titles(tab) == ["X"] and tab.stored(:local, "saved-cases.unread") == "[broken"
 }
 
 test "a case that's saved again over storage that's damaged and full isn't called saved" {
@@ -228,7 +226,7 @@ test "Undo writes over damaged storage, even if its case is still listed" {
   tab.store(:local, "saved-cases", "[broken")
   tab.click("Undo")
   tab.reload()
-  expect titles(tab) == ["X"]
+  expect saved_titles(tab) == ["X"]
 }
 
 test "a case that Undo couldn't write can be deleted while storage is damaged and full" {
@@ -240,7 +238,7 @@ test "a case that Undo couldn't write can be deleted while storage is damaged an
   tab.click("Undo")
   wait(1s)
   tab.click("Delete X")
-  expect titles(tab).is_empty()
+  expect saved_titles(tab).is_empty()
 }
 
 test "each damaged text is set aside once, and replaces none that was set aside before" {

@@ -1,3 +1,4 @@
+import ./helpers { Claims }
 import ./vessels
 
 test "an award is rounded to the nearest coin, and left so if the estate is then paid out" {
@@ -65,8 +66,6 @@ fn expect_the_rules_kept(rule: Rule, amounts: [Amount], estate: Estate) {
 
   expect coins.sum() == estate and adjusted == (estate - rounded_total).abs()
 }
-
-type Claims = List<Amount> where 2 <= it.size <= 8
 
 test "any card keeps the ticket's rules" (rule: Rule, amounts: Claims, seed: u32) {
   expect_the_rules_kept(rule, amounts, Int(seed) % (amounts.sum() + 1))

@@ -1,7 +1,6 @@
-import json
 import test_tabs { BrowserTab, css, open_tab }
 import ./amounts { Amount }
-import ./helpers { dispute_of, enter, open_touch_tab }
+import ./helpers { dispute_of, enter, link_to, open_touch_tab }
 import ./vessels { Rule }
 import ./wording
 
@@ -28,7 +27,7 @@ test "a full or an empty estate is said to favor nobody" {
 // This reads the whole page, so it covers any other sentence that's worded in this way.
 test "a part of a claim is only ever given as a true fraction" (one: Amount, other: Amount) {
   total = Int(one) + other
-  tab = open_tab("/?case={json.encode(dispute_of([one, other], 0))}")
+  tab = open_tab(link_to(dispute_of([one, other], 0)))
   for estate in [total, total - 1, total / 2, 1, 0] {
     tab.type("Slide the estate", "{estate}")
     is_partial = 0 < estate < total
@@ -146,7 +145,7 @@ test "large figures are neither cut nor split" {
   three: List<Amount> = [1_000_000, 999_983, 750_019]
   eight = three + [999_979, 999_961, 999_959, 999_953, 999_931]
   dispute = each(dispute_of(three, 2_000_001), dispute_of(eight, 5_000_001))
-  tab = open_touch_tab("/?case={json.encode(dispute)}")
+  tab = open_touch_tab(link_to(dispute))
   for width in [320, 700, 780, 820, 930] {
     tab.resize(width, 800)
     expect row_shown(tab, 1)[1] == "1,000,000"
@@ -165,7 +164,7 @@ test "at any width, no figure within the limits is cut or split" {
   amounts: List<Amount> = [1_000_000, 999_983, 999_979, 999_961, 999_959, 999_953, 999_931, 999_917]
 
   dispute = dispute_of(amounts, each(5_000_001, 7_999_682, 7_999_683))
-  link = "/?case={json.encode(dispute)}"
+  link = link_to(dispute)
   tab = if each(true, false) { open_touch_tab(link) } else { open_tab(link) }
   for width in widths() {
     tab.resize(width, 800)

@@ -1,3 +1,5 @@
+import ./helpers { Claims }
+
 fn awards(rule: Rule, amounts: [Amount], estate: Estate) -> List<Text> {
   division = divide(rule, amounts, estate)
   List.filled_by(amounts.size, who => division.award(who).text())
@@ -68,8 +70,6 @@ fn textbook_award(rule: Rule, amounts: [Int], estate: Int, who: Size) -> Fractio
     }
   }
 }
-
-type Claims = List<Amount> where 2 <= it.size <= 8
 
 test "the vessels agree with the textbook" (rule: Rule, amounts: Claims, seed: u32) {
   estate = Int(seed) % (amounts.sum() + 1)

@@ -1,7 +1,8 @@
-import json
-import test_tabs { BrowserTab, css, open_tab, wait }
+import test_tabs { css, open_tab, wait }
 import ./amounts { Amount }
-import ./helpers { awards_shown, dispute_of, enter, fields, open_touch_tab, uneven_link }
+import ./helpers {
+  awards_shown, dispute_of, enter, fields, link_to, open_touch_tab, stroke_slider, uneven_link,
+}
 import ./vessels { Rule }
 
 with test_tabs
@@ -75,7 +76,7 @@ test "pouring gives way to whatever the student does" {
 
 test "a pour of any size only rises, goes on through a renaming, and ends full" {
   amounts: List<Amount> = each([1, 2], [1_000_000, 999_983])
-  tab = open_tab("/?case={json.encode(dispute_of(amounts, 1))}")
+  tab = open_tab(link_to(dispute_of(amounts, 1)))
   tab.set_frame_rate(10)
   tab.click("Pour")
   var earlier = 1
@@ -128,23 +129,11 @@ test "the button does what it said as it was pressed, whichever field was being 
   expect (tab.value("Estate") != estate) == said_pour
 }
 
-// Puts a finger on the slider, slides it along if `to` is elsewhere, and lifts it. Both are parts
-// of the slider's length.
-fn touch_slider(tab: BrowserTab, from: F64, to: F64) {
-  slider = tab.bounding_box("Slide the estate")
-  tab.finger_down("Slide the estate", slider.width * from, slider.height / 2.0)
-  if to != from {
-    tab.finger_move("Slide the estate", slider.width * to, slider.height / 2.0)
-  }
-
-  tab.finger_up()
-}
-
 test "a claim that's still being typed takes effect as a finger moves the slider" {
   set_time_limit(120s)
   tab = open_touch_tab(width: each(390, 1024))
   tab.type("Claim of C", "150")
-  touch_slider(tab, each(0.99, 0.35), 0.99)
+  stroke_slider(tab, :finger, each(0.99, 0.35), 0.99)
   for is_reloaded in [false, true] {
     wait(1s)
     if is_reloaded { tab.reload() }
@@ -156,14 +145,14 @@ test "a claim that's still being typed takes effect as a finger moves the slider
 test "a share that's still being typed takes effect as a finger moves the slider" {
   tab = open_touch_tab()
   tab.type("Share of A", "50")
-  touch_slider(tab, 0.35, 0.5)
+  stroke_slider(tab, :finger, 0.35, 0.5)
   expect tab.value("Estate") == "300" and tab.is_visible("250 is still to be given out.")
 }
 
 test "a claim of 0 is refused as a finger moves the slider" {
   tab = open_touch_tab()
   tab.type("Claim of C", "0")
-  touch_slider(tab, 0.99, 0.99)
+  stroke_slider(tab, :finger, 0.99, 0.99)
   expect fields(tab, "Claim") == ["100", "200", "300"] and tab.value("Estate") == "600"
   expect tab.is_visible("Claim of C: Value must be greater than or equal to 1.")
 }

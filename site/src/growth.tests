@@ -1,6 +1,5 @@
 import ./division { divide }
-
-type Claims = List<Amount> where 2 <= it.size <= 8
+import ./helpers { Claims }
 
 fn height_at(line: [Corner], estate: F64) -> F64 {
   after = max(line.partition_point(corner => corner.estate < estate), 1)

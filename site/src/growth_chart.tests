@@ -1,4 +1,4 @@
-import test_tabs { BrowserTab, css, open_blank_tab, open_tab, role }
+import test_tabs { BrowserTab, css, open_tab, role }
 import ./helpers { number_in, open_touch_tab, uneven_link }
 
 with test_tabs
@@ -69,9 +69,7 @@ test "the left button moves the estate, and the right one doesn't" {
 }
 
 test "a finger moves the estate only when it lifts" {
-  tab = open_blank_tab()
-  tab.add_touch_screen()
-  tab.visit("/")
+  tab = open_touch_tab(width: 1280)
   tab.finger_down(css(".growth"), 270.0, 100.0)
   expect tab.value("Estate") == "200"
   tab.finger_up()

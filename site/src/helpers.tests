@@ -6,6 +6,9 @@ import ./notation { read_share }
 import ./vessels { Rule }
 import ./work { Work }
 
+// Any claims that the limits allow, for a test to have generated.
+pub type Claims = List<Amount> where 2 <= it.size <= 8
+
 // A dispute whose claimants have no names.
 pub fn dispute_of(amounts: [Amount], estate: Estate) -> Dispute {
   claimants = amounts.map(amount => Claimant { name: "", amount })
@@ -36,6 +39,38 @@ pub fn enter_shares(tab: BrowserTab, texts: [Str]) {
   for who, text in texts { enter(tab, "Share of {letter(who)}", text) }
 }
 
+pub type Pointer = finger | mouse
+
+// Presses at one point of `target`, drags to `to` if that's elsewhere, and lets go.
+pub fn stroke(tab: BrowserTab, pointer: Pointer, target: Str, from: F64, to: F64, y: F64) {
+  match pointer {
+    :finger => {
+      tab.finger_down(target, from, y)
+      if to != from { tab.finger_move(target, to, y) }
+      tab.finger_up()
+    }
+    :mouse => {
+      tab.point_at(target, from, y)
+      tab.pointer_down()
+      if to != from { tab.point_at(target, to, y) }
+      tab.pointer_up()
+    }
+  }
+}
+
+// Here `from` and `to` are parts of the slider's length.
+pub fn stroke_slider(tab: BrowserTab, pointer: Pointer, from: F64, to: F64) {
+  slider = tab.bounding_box("Slide the estate")
+  stroke(
+    tab,
+    pointer,
+    "Slide the estate",
+    slider.width * from,
+    slider.width * to,
+    slider.height / 2.0,
+  )
+}
+
 pub fn save_as(tab: BrowserTab, title: Str) {
   tab.click("Save case")
   enter(tab, "Title", title)
@@ -45,6 +80,12 @@ pub fn save_as(tab: BrowserTab, title: Str) {
 pub fn fields(tab: BrowserTab, label: Str) -> List<Text> {
   List.filled_by(tab.count(css(".claimant")), who => tab.value("{label} of {letter(who)}"))
 }
+
+// The title above the claims, without any story.
+pub fn title_shown(tab: BrowserTab) -> Text { tab.texts(css(".case-strip strong")).join("|") }
+
+// The titles under "Your cases".
+pub fn saved_titles(tab: BrowserTab) -> List<Text> { tab.texts(css(".saved h3")) }
 
 // What each toast says before its Undo button.
 pub fn offers_shown(tab: BrowserTab) -> List<Text> {
@@ -77,14 +118,15 @@ pub fn favored_shown(tab: BrowserTab, card: Str) -> List<Text> {
   })
 }
 
+pub fn link_to(dispute: Dispute) -> Text { "/?case={json.encode(dispute)}" }
+
 // The address of a case in which a slip gives a different figure. Its claims are 2, 9 and 4, so the
 // largest is in the middle and the total is odd.
-pub fn uneven_link(estate: Estate) -> Text { "/?case={json.encode(dispute_of([2, 9, 4], estate))}" }
+pub fn uneven_link(estate: Estate) -> Text { link_to(dispute_of([2, 9, 4], estate)) }
 
 // The address of a case with eight long names, large claims and long fractions.
 pub fn crowded_link() -> Text {
   amounts: List<Amount> = [1_000_000, 999_983, 3, 750_019, 999_983, 41, 500_009, 250_007]
   claimants = amounts.map(amount => Claimant { name: "The heirs of Yehoshua ben Gamla", amount })
-  dispute = Dispute.of(claimants, 3_141_593) else panic("the test's dispute isn't valid")
-  "/?case={json.encode(dispute)}"
+  link_to(Dispute.of(claimants, 3_141_593) else panic("the test's dispute isn't valid"))
 }

@@ -1,6 +1,7 @@
-import json
 import test_tabs { BrowserTab, css, open_tab }
-import ./helpers { crowded_link, dispute_of, enter, enter_shares, fields, save_as }
+import ./helpers {
+  crowded_link, dispute_of, enter, enter_shares, fields, link_to, save_as, title_shown,
+}
 
 with test_tabs
 
@@ -218,7 +219,7 @@ test "the most crowded division fits a phone, a tablet and a desk, and its butto
 test "the largest and finest division is exact, and fits" {
   set_time_limit(120s)
   dispute = dispute_of([1_000_000; 8], 6_999_999)
-  tab = open_tab("/?case={json.encode(dispute)}")
+  tab = open_tab(link_to(dispute))
   tab.resize(each(360, 1280), 740)
   (high, low) = ("999,999 999,999,936/999,999,937", "999,999 1/999,999,937")
   enter_shares(tab, [high, low, "1000000", "1000000", "1000000", "1000000", "1000000"])
@@ -261,7 +262,7 @@ test "working on the shares leaves the case, its heading and the saved cases alo
   tab.click("Fill in Equal losses")
   tab.click(settle)
   enter(tab, "Share of A", "7 1/7")
-  expect tab.texts(css(".case-strip strong")) == ["Mine"] and tab.value("Estate") == "200"
+  expect title_shown(tab) == "Mine" and tab.value("Estate") == "200"
   expect fields(tab, "Claim") == ["100", "200", "300"]
 
   // A saved case holds no shares, so this is the very same case.

@@ -1,6 +1,6 @@
 // Plays generated sessions on the page and on a plain model of the heading's rules in README.md.
 import test_tabs { BrowserTab, css, open_tab, wait }
-import ./helpers { enter, save_as }
+import ./helpers { enter, save_as, title_shown }
 
 with test_tabs
 
@@ -138,7 +138,7 @@ test "the heading names the right case after every step of any session" (steps: 
 
     // By then the address holds the case, and any offer of Undo has gone.
     wait(11s)
-    expect tab.texts(css(".case-strip strong")) == [model.named?.title else "A case of your own."]
+    expect title_shown(tab) == (model.named?.title else "A case of your own.")
     expect tab.has_text(css(".case-strip"), "A man dies") == (model.named?.is_classic else false)
     expect tab.value("Estate") == "{model.estate}"
   }

@@ -1,8 +1,8 @@
 // Plays generated sessions in two tabs, whose storage is full or damaged at times, and on a plain
 // model of what README.md says about saving, deleting and Undo.
 import json
-import test_tabs { BrowserTab, css, open_tab, wait }
-import ./helpers { save_as }
+import test_tabs { BrowserTab, open_tab, wait }
+import ./helpers { save_as, saved_titles }
 import ./shelf { Shelf }
 
 with test_tabs
@@ -120,9 +120,7 @@ test "both tabs list what's stored and can add to it, whatever was refused befor
 
     // By then any offer of Undo has gone.
     wait(11s)
-    for which in 0..2 {
-      expect tabs[which].texts(css(".saved h3")) == model.listed(which)
-    }
+    for which in 0..2 { expect saved_titles(tabs[which]) == model.listed(which) }
 
     expect titles_stored(tabs[0]) == model.stored()
     expect texts_set_aside(tabs[0]) == model.set_aside

@@ -1,6 +1,7 @@
 import test_tabs { BrowserTab, css, open_tab, wait }
 import ./helpers {
   awards_shown, crowded_link, enter, enter_shares, fields, offers_shown, open_touch_tab, save_as,
+  saved_titles, title_shown,
 }
 
 with test_tabs
@@ -66,7 +67,7 @@ test "Undo puts back a removed claimant, the estate that they brought down, and 
   tab.click("Undo")
   expect fields(tab, "Name") == ["Egg farm", "Apprentice", "Flour mill", "Landlord", "Bank"]
   expect tab.value("Estate") == "60000" and tab.value("Slide the estate") == "60000"
-  expect tab.texts(css(".case-strip strong")) == ["The bakery closes."]
+  expect title_shown(tab) == "The bakery closes."
   expect awards_shown(tab, :talmud) == ["1,000", "3,000", "6,666 2/3", "14,666 2/3", "34,666 2/3"]
 }
 
@@ -139,7 +140,7 @@ test "the offer for a deleted case outlasts all that ends the others" {
   tab.click(open_sons)
   tab.type("Name of A", "Leah")
   tab.click("Undo")
-  expect tab.texts(css(".saved h3")) == ["One"] and tab.value("Name of A") == "Leah"
+  expect saved_titles(tab) == ["One"] and tab.value("Name of A") == "Leah"
 }
 
 test "on a phone, Undo fits beside a long name, and stays put as the estate's notice goes" {
@@ -203,7 +204,7 @@ test "Undo for an opening over shares doesn't leave the opened case in the headi
   enter(tab, "Share of A", "40")
   tab.click("Open One, estate of 200")
   tab.click("Undo")
-  expect tab.texts(css(".case-strip strong")) == ["Two"] and tab.value("Estate") == "300"
+  expect title_shown(tab) == "Two" and tab.value("Estate") == "300"
 }
 
 test "opening the heading's own case over shares, and undoing that, keeps the heading" {
@@ -212,7 +213,7 @@ test "opening the heading's own case over shares, and undoing that, keeps the he
   enter(tab, "Share of A", "40")
   tab.click("Open Mine, estate of 200")
   tab.click("Undo")
-  expect tab.texts(css(".case-strip strong")) == ["Mine"] and tab.value("Share of A") == "40"
+  expect title_shown(tab) == "Mine" and tab.value("Share of A") == "40"
 }
 
 test "a share that's still being typed as Undo is pressed is kept" {
@@ -242,7 +243,7 @@ test "on a phone, a deleted case can be brought back after a claim was refused" 
   wait(1s)
   expect offers_shown(tab) == ["Deleted “Mine”."]
   tab.tap("Undo")
-  expect tab.texts(css(".saved h3")) == ["Mine"]
+  expect saved_titles(tab) == ["Mine"]
 }
 
 test "on a phone, a removed claimant can be brought back after an estate was refused" {
@@ -255,7 +256,7 @@ test "on a phone, a removed claimant can be brought back after an estate was ref
   expect offers_shown(tab) == ["Removed Third wife."]
   tab.tap("Undo")
   expect fields(tab, "Claim") == ["100", "200", "300"] and tab.value("Estate") == "200"
-  expect tab.texts(css(".case-strip strong")) == ["The three wives."]
+  expect title_shown(tab) == "The three wives."
 }
 
 // Each offer is wholly on the screen, with no notice or other toast over any part of it.
