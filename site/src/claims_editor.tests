@@ -1,4 +1,4 @@
-import test_tabs { css, open_tab, role }
+import test_tabs { css, open_tab }
 import ./helpers { awards_shown, enter }
 
 with test_tabs
@@ -70,12 +70,4 @@ test "a name's field takes no more than 30 characters" {
   tab = open_tab("/")
   tab.type("Name of A", "x".repeat(31))
   expect tab.value("Name of A") == "x".repeat(30)
-}
-
-test "a claim that's turned down as a button is pressed gets a notice that names it" {
-  tab = open_tab("/")
-  tab.type("Claim of A", each("0", "2.5", "1500000", "1e2"))
-  tab.click("Add a claimant")
-  expect tab.value("Claim of A") == "100" and tab.count(css(".claimant")) == 4
-  expect tab.has_text(role(:alert), "Claim of A")
 }

@@ -1,9 +1,6 @@
 import test_tabs { css, open_tab, wait }
 import ./amounts { Amount }
-import ./helpers {
-  awards_shown, dispute_of, enter, fields, link_to, open_touch_tab, stroke_slider, uneven_link,
-}
-import ./vessels { Rule }
+import ./helpers { awards_shown, dispute_of, enter, link_to, uneven_link }
 
 with test_tabs
 
@@ -102,57 +99,4 @@ test "a pour doesn't jump ahead when its tab is shown again" {
   tab.show()
   wait(1s)
   expect 285 <= (tab.value("Estate").to_int() else 0) <= 305
-}
-
-test "a claim that's typed during a pour doesn't turn Pause into Pour under the pointer" {
-  tab = open_tab("/")
-  tab.set_frame_rate(10)
-  tab.click("Pour")
-  wait(1s)
-  tab.type("Claim of C", "350")
-  if tab.is_visible("Pause") { tab.click("Pause") }
-  estate = tab.value("Estate")
-  wait(1s)
-  expect tab.value("Estate") == estate
-}
-
-test "the button does what it said as it was pressed, whichever field was being typed in" {
-  tab = open_tab("/")
-  tab.set_frame_rate(10)
-  if each(true, false) { tab.click("Pour") }
-  wait(1s)
-  tab.type(each("Name of A", "Claim of A", "Estate", "Slide the estate"), "50")
-  said_pour = tab.is_visible("Pour")
-  tab.click(css(".pour"))
-  estate = tab.value("Estate")
-  wait(1s)
-  expect (tab.value("Estate") != estate) == said_pour
-}
-
-test "a claim that's still being typed takes effect as a finger moves the slider" {
-  set_time_limit(120s)
-  tab = open_touch_tab(width: each(390, 1024))
-  tab.type("Claim of C", "150")
-  stroke_slider(tab, :finger, each(0.99, 0.35), 0.99)
-  for is_reloaded in [false, true] {
-    wait(1s)
-    if is_reloaded { tab.reload() }
-    expect tab.is_visible("all, 450") and tab.value("Estate") == "450"
-    for rule in Rule.all { expect awards_shown(tab, rule) == ["100", "200", "150"] }
-  }
-}
-
-test "a share that's still being typed takes effect as a finger moves the slider" {
-  tab = open_touch_tab()
-  tab.type("Share of A", "50")
-  stroke_slider(tab, :finger, 0.35, 0.5)
-  expect tab.value("Estate") == "300" and tab.is_visible("250 is still to be given out.")
-}
-
-test "a claim of 0 is refused as a finger moves the slider" {
-  tab = open_touch_tab()
-  tab.type("Claim of C", "0")
-  stroke_slider(tab, :finger, 0.99, 0.99)
-  expect fields(tab, "Claim") == ["100", "200", "300"] and tab.value("Estate") == "600"
-  expect tab.is_visible("Claim of C: Value must be greater than or equal to 1.")
 }

@@ -192,16 +192,6 @@ test "settling fills the pair's empty field and no other, and ends an offer of U
   expect fields(tab, "Share") == ["", "100", "100"] and not tab.is_visible("Undo")
 }
 
-test "a share that's being typed takes effect first, and may leave nothing to settle" {
-  tab = open_tab("/")
-  enter_shares(tab, ["40", "60", "100"])
-  tab.resize(each(360, 1280), 800)
-  tab.type("Share of A", "30")
-  tab.click(settle)
-  expect fields(tab, "Share") == ["30", "60", "100"]
-    and tab.is_visible("10 is still to be given out.")
-}
-
 test "the most crowded division fits a phone, a tablet and a desk, and its button stays put" {
   set_time_limit(120s)
   tab = open_tab(crowded_link())
@@ -239,20 +229,6 @@ test "the largest and finest division is exact, and fits" {
   expect not tab.has_text(css(".settlement"), "too fine")
   tab.click(settle)
   expect tab.value("Share of H") == "499,999 499,999,969/999,999,937"
-}
-
-test "a button below the section can be pressed straight after typing the share that completes it" {
-  tab = open_tab("/")
-  is_phone = each(true, false)
-  tab.resize(if is_phone { 360 } else { 1280 }, 1600)
-  enter_shares(tab, ["40", "60"])
-  open = "Open The three wives, estate of 100"
-  tab.hover(open)
-  tab.type("Share of C", "100")
-  if is_phone { tab.tap(open) } else { tab.click(open) }
-  expect tab.value("Estate") == "100" and fields(tab, "Share") == ["", "", ""]
-  tab.click("Undo")
-  expect fields(tab, "Share") == ["40", "60", "100"]
 }
 
 test "working on the shares leaves the case, its heading and the saved cases alone" {

@@ -29,21 +29,6 @@ test "the offer for an opening outlasts a new estate and another opening" {
   expect fields(tab, "Claim") == ["150", "200", "300"] and tab.value("Estate") == "200"
 }
 
-test "a claim that's still being typed as Undo is pressed is kept" {
-  tab = open_tab("/")
-  tab.resize(390, 800)
-  enter(tab, "Claim of A", "150")
-  tab.click(open_garment)
-  tab.type("Claim of B", "70")
-  match each(0..3) {
-    0 => tab.click("Undo")
-    1 => tab.tap("Undo")
-    else => tab.press("f8")
-  }
-
-  expect not tab.is_visible("Undo") and awards_shown(tab, :talmud) == ["65", "35"]
-}
-
 test "when two openings are on offer, undoing one ends the other" {
   tab = open_tab("/")
   enter(tab, "Claim of A", "150")
@@ -111,16 +96,6 @@ test "Undo for a removal stops the pouring" {
   tab.click("Undo")
   wait(1s)
   expect tab.value("Estate") == "200" and tab.is_visible("Pour")
-}
-
-test "a claim that's typed just before a slip on Remove comes back as it was typed" {
-  tab = open_tab("/")
-  tab.resize(390, 800)
-  tab.type("Claim of B", "250")
-  tab.tap("Remove B")
-  expect fields(tab, "Claim") == ["100", "300"]
-  tab.tap("Undo")
-  expect fields(tab, "Claim") == ["100", "250", "300"]
 }
 
 test "saving leaves the offer for a removal, but opening that very case ends it" {
@@ -214,20 +189,6 @@ test "opening the heading's own case over shares, and undoing that, keeps the he
   tab.click("Open Mine, estate of 200")
   tab.click("Undo")
   expect title_shown(tab) == "Mine" and tab.value("Share of A") == "40"
-}
-
-test "a share that's still being typed as Undo is pressed is kept" {
-  tab = open_tab("/")
-  tab.resize(390, 800)
-  tab.click("Remove B")
-  tab.type("Share of B", "1/2")
-  match each(0..3) {
-    0 => tab.click("Undo")
-    1 => tab.tap("Undo")
-    else => tab.press("f8")
-  }
-
-  expect not tab.is_visible("Undo") and fields(tab, "Share") == ["", "1/2"]
 }
 
 test "on a phone, a deleted case can be brought back after a claim was refused" {

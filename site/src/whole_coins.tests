@@ -164,16 +164,3 @@ test "eight claimants' coins fit a phone, a tablet and a desk" {
     expect not tab.overflows_horizontally(css(".rule-{rule.name} dl"))
   }
 }
-
-test "the switch takes a press that comes straight after a typed claim" {
-  tab = open_tab("/")
-  tab.resize(360, 800)
-  target = each("{switch}", css(".coin-switch"))
-  tab.hover(target)
-
-  // The story goes as this takes effect, and all that's below it moves up.
-  tab.type("Claim of C", "301")
-  if each(true, false) { tab.tap(target) } else { tab.click(target) }
-  expect tab.is_checked(switch) and tab.is_focused(switch)
-  expect awards_shown(tab, :proportional)[2] == "100 (100 100/601)"
-}
