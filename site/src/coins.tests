@@ -48,8 +48,9 @@ test "two coins that come due a hair apart aren't a tie" {
   expect in_coins(:proportional, [999_999, 1_000_000, 999_998], 1) == [0, 1, 0]
 }
 
-// Checks the ticket's rules, from the exact awards alone.
-fn expect_the_rules_kept(rule: Rule, amounts: [Amount], estate: Estate) {
+// The coins add up to the estate and stay within the claims. They're the nearest coins, adjusted by
+// as few as it takes, and a tie goes to the first listed. This goes by the exact awards alone.
+fn expect_fair_rounding(rule: Rule, amounts: [Amount], estate: Estate) {
   division = divide(rule, amounts, estate)
   coins = in_coins(rule, amounts, estate)
   var rounded_total = 0, adjusted = 0
@@ -67,8 +68,12 @@ fn expect_the_rules_kept(rule: Rule, amounts: [Amount], estate: Estate) {
   expect coins.sum() == estate and adjusted == (estate - rounded_total).abs()
 }
 
-test "any card keeps the ticket's rules" (rule: Rule, amounts: Claims, seed: u32) {
-  expect_the_rules_kept(rule, amounts, Int(seed) % (amounts.sum() + 1))
+test "any card pays out the estate in the nearest coins, adjusted by as few as it takes" (
+  rule: Rule,
+  amounts: Claims,
+  seed: u32,
+) {
+  expect_fair_rounding(rule, amounts, Int(seed) % (amounts.sum() + 1))
 }
 
 // The estate at which an award first reaches half of its `coin`th coin. It raises the water a mark
@@ -103,6 +108,6 @@ test "a pour pays one coin after another, in the order that they come due" (
   for (_, who) in queue.sorted_by(it => it.0) {
     paid[who] += 1
     expect in_coins(rule, amounts, paid.sum()) == paid
-    expect_the_rules_kept(rule, amounts, paid.sum())
+    expect_fair_rounding(rule, amounts, paid.sum())
   }
 }

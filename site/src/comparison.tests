@@ -1,6 +1,6 @@
 import test_tabs { BrowserTab, css, open_tab }
 import ./amounts { Amount }
-import ./helpers { dispute_of, enter, link_to, open_touch_tab }
+import ./helpers { dispute_of, enter, estates_up_to, in_lowest_terms, link_to, open_touch_tab }
 import ./vessels { Rule }
 import ./wording
 
@@ -24,32 +24,34 @@ test "a full or an empty estate is said to favor nobody" {
       + "A rule favors whoever it pays more than that."
 }
 
-// This reads the whole page, so it covers any other sentence that's worded in this way.
-test "a part of a claim is only ever given as a true fraction" (one: Amount, other: Amount) {
+test "no rule is said to favor anyone just when the estate is full or empty" (
+  one: Amount,
+  other: Amount,
+) {
   total = Int(one) + other
   tab = open_tab(link_to(dispute_of([one, other], 0)))
-  for estate in [total, total - 1, total / 2, 1, 0] {
+  for estate in estates_up_to(total) {
     tab.type("Slide the estate", "{estate}")
     is_partial = 0 < estate < total
     expect paragraph(tab).ends_with("no rule favors anyone.") == not is_partial
     expect is_partial or tab.count(css(".comparison .favored")) == 0
+  }
+}
 
-    pieces = tab.texts(css("main")).join("").split_text(" of their claim").list()
-    expect (pieces.size > 1) == is_partial
-    for piece in pieces[..pieces.size - 1] {
-      // On a card, a fine fraction is followed by its decimal.
-      (words, last) = piece.cut_last(' ')
-      exact = words.strip_suffix(" ≈") else piece
-      figure = (exact.cut_last(' ').1 else exact).replace(",", "")
-      (over, under) = figure.cut('/')
-      expect (over.to_int() else 0) * total == estate * (under?.to_int() else 0) and figure.has('/')
-      is_due = exact.replace(",", "").ends_with("Everyone is paid {figure}")
-        and total / total.gcd(estate) > 100
-      expect (exact != piece) == is_due
-      if is_due {
-        expect ((last?.to_float() else -1.0) - F64(estate) / F64(total)).abs() < 0.005001
-      }
-    }
+fn times_said(page: Str, words: Str) -> Int { page.split_text(words).list().size - 1 }
+
+// This reads the whole page, so it covers any other sentence that's worded in this way. It leaves
+// just the proportional card's, which may have a decimal, to vessel_cards.tests.
+test "a part of a claim is only ever given as a true fraction" (one: Amount, other: Amount) {
+  total = Int(one) + other
+  tab = open_tab(link_to(dispute_of([one, other], 0)))
+  for estate in estates_up_to(total) {
+    tab.type("Slide the estate", "{estate}")
+    on_the_card = tab.texts(css(".rule-proportional .reading"))[0]
+    page = tab.texts(css("main"))[0].replace(on_the_card, "")
+    mentions = times_said(page, " of their claim")
+    expect (mentions > 0) == (0 < estate < total)
+    expect times_said(page, " {in_lowest_terms(estate, total)} of their claim") == mentions
   }
 }
 

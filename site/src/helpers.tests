@@ -118,6 +118,15 @@ pub fn favored_shown(tab: BrowserTab, card: Str) -> List<Text> {
   })
 }
 
+// Full, nearly full, half, nearly empty and empty.
+pub fn estates_up_to(total: Int) -> List<Int> { [total, total - 1, total / 2, 1, 0] }
+
+// As the page writes a fraction that's between 0 and 1.
+pub fn in_lowest_terms(over: Int, under: Int) -> Text {
+  common = over.gcd(under)
+  "{(over / common).with_commas()}/{(under / common).with_commas()}"
+}
+
 pub fn link_to(dispute: Dispute) -> Text { "/?case={json.encode(dispute)}" }
 
 // The address of a case in which a slip gives a different figure. Its claims are 2, 9 and 4, so the

@@ -1,5 +1,8 @@
 import test_tabs { css, open_tab }
-import ./helpers { awards_shown, enter, number_in, uneven_link }
+import ./amounts { Amount }
+import ./helpers {
+  awards_shown, dispute_of, enter, estates_up_to, in_lowest_terms, link_to, number_in, uneven_link,
+}
 
 with test_tabs
 
@@ -73,6 +76,28 @@ test "a part of a claim that rounds to 1.00 is still given as its true fraction"
   tab = open_tab("/")
   tab.type("Slide the estate", "599")
   expect tab.texts(css(".reading"))[0] == "Everyone is paid 599/600 ≈ 1.00 of their claim."
+}
+
+test "the part that everyone is paid is a true fraction, with a decimal just if it's fine" (
+  one: Amount,
+  other: Amount,
+) {
+  total = Int(one) + other
+  tab = open_tab(link_to(dispute_of([one, other], 0)))
+  for estate in estates_up_to(total) {
+    tab.type("Slide the estate", "{estate}")
+    reading = tab.texts(css(".rule-proportional .reading"))[0]
+    part = in_lowest_terms(estate, total)
+    if estate == 0 or estate == total {
+      expect not reading.contains(" of their claim")
+    } else if total / total.gcd(estate) <= 100 {
+      expect reading == "Everyone is paid {part} of their claim."
+    } else {
+      decimal = tab.texts(css(".rule-proportional .reading .roughly"))[0].replace("≈ ", "")
+      expect reading == "Everyone is paid {part} ≈ {decimal} of their claim."
+      expect ((decimal.to_float() else -1.0) - F64(estate) / F64(total)).abs() < 0.005001
+    }
+  }
 }
 
 // The area of a claimant's glass or water, over all its chambers.
