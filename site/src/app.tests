@@ -1,7 +1,18 @@
 import test_tabs { css, open_tab, wait }
-import ./helpers { crowded_link }
+import ./helpers { awards_shown, crowded_link, enter, fields }
 
 with test_tabs
+
+test "README.md's example gives the awards that it shows" {
+  tab = open_tab("/")
+  expect fields(tab, "Name") == ["First wife", "Second wife", "Third wife"]
+  expect fields(tab, "Claim") == ["100", "200", "300"]
+  enter(tab, "Estate", "400")
+  expect awards_shown(tab, :proportional) == ["66 2/3", "133 1/3", "200"]
+  expect awards_shown(tab, :equal_awards) == ["100", "150", "150"]
+  expect awards_shown(tab, :equal_losses) == ["33 1/3", "133 1/3", "233 1/3"]
+  expect awards_shown(tab, :talmud) == ["50", "125", "225"]
+}
 
 test "the slider can be used from further down the page, which stays where it is" {
   tab = open_tab("/")
